@@ -1,0 +1,16 @@
+# Notes
+
+## Open questions
+- **Which correction is meant?** SPEC.md names none. The default is Benjamini-Hochberg, since it's the kindest to small nodes. Holm, Bonferroni and no correction can be chosen.
+- **How many tests are there?** A weighted edge can pass at either end, so it counts as two tests. With memberships, every pair of items counts as a test, even a pair that shares nothing. Tools that count one test for each edge keep more edges than this package does, and more flukes than their threshold allows.
+- **Should a node's only edge always survive?** It doesn't here. One edge holds all of its node's weight whatever chance does, so only its other end can speak for it. Preserving connectivity keeps it, marked as a connector.
+- **What do a repeated edge and an edge from a node to itself mean?** Both are refused. Adding repeats up would return a weight that the user never gave, and counting or dropping a loop changes the scores of its node's other edges.
+
+## Rules that always hold
+1. Tightening my threshold never adds an edge, even when I preserve connectivity.
+2. Every surviving edge is one that I gave, with exactly the weight that I gave it.
+3. Shared-group counts are exact, and no pair that shares a group is missed.
+4. An edge is marked as a connector exactly when it's kept without passing my threshold, and that happens only if I asked to preserve connectivity.
+5. If I preserve connectivity, nodes that were connected stay connected, by as few connectors as possible.
+6. An edge's scores are those of the test and the correction that I chose, and it survives if it passes.
+7. The curve tells me what I'd really get at each threshold.
