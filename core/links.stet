@@ -9,3 +9,8 @@ pub type Direction =
   | undirected
   // An edge is compared with those that leave its source, and with those that reach its target.
   | directed
+
+// Maps a float that isn't negative to an Int in the same order, which can be radix sorted.
+pub fn sort_key(number: F64) -> Int { Int(number.bits()) }
+
+pub fn sort_heaviest_first(edit links: [Link]) { links.sort_by_int(link => -sort_key(link.weight)) }

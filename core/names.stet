@@ -1,0 +1,18 @@
+import ./links { NodeId }
+
+// Numbers a set of names in sorted order, so that no result depends on the order of the input.
+pub type Names { sorted: Set<Text> }
+
+pub fn Names.new(take names: Set<Text>) -> Names {
+  var list = names.into_list()
+  list.sort()
+  Names { sorted: Set.of(list) }
+}
+
+pub fn Names.count(self) -> Size { @sorted.size }
+
+pub fn Names.id(self, name: Str) -> NodeId {
+  u32(@sorted.position(name) else panic("only the names that were numbered are looked up"))
+}
+
+pub fn Names.name(self, id: NodeId) -> Str { @sorted.key_at(id) }

@@ -1,0 +1,36 @@
+// Inputs that several test files share.
+import backbone { Edge, Survivor }
+
+pub fn edge(source: Str, target: Str, weight: F64) -> Edge { Edge { source, target, weight } }
+
+// Lists edges as in "a-b b-c".
+pub fn routes(survivors: [Survivor]) -> Text {
+  survivors.map(kept => "{kept.source}-{kept.target}").join(" ")
+}
+
+// Trips between two large places and three small ones. The road that matters most to the farm and
+// the mill is quieter than any road at the city or the port.
+pub fn roads() -> List<Edge> {
+  [
+    edge("city", "port", 9000.0),
+    edge("city", "town", 200.0),
+    edge("port", "town", 300.0),
+    edge("town", "farm", 2.0),
+    edge("town", "mill", 1.0),
+    edge("farm", "mill", 99.0),
+  ]
+}
+
+pub type Node = Int where 0 <= it < 9
+
+// Makes a valid network of up to nine nodes from generated values. Weights are in tenths, which
+// floats can't hold exactly, and some are 0.
+pub fn edges_from(draws: [(Node, Node, u16)], is_directed: Bool) -> List<Edge> {
+  var edges = List<Edge>(), seen = Set<(Int, Int)>()
+  for (a, b, tenths) in draws {
+    pair: (Int, Int) = if is_directed or a < b { (a, b) } else { (b, a) }
+    if a != b and seen.add(pair) { edges.push(edge("n{a}", "n{b}", F64(tenths) / 10.0)) }
+  }
+
+  edges
+}
