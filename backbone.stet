@@ -3,11 +3,13 @@
 
 pub module
 
+import ./core/corrections { Family }
 import ./core/disparity
 import ./core/links { Link }
 import ./core/names { Names }
 import ./core/weighted
 
+pub type Correction = corrections.Correction
 pub type Direction = links.Direction
 pub type Edge = weighted.Edge
 pub type Flaw = weighted.Flaw
@@ -24,34 +26,53 @@ pub data Survivor {
   weight: F64,
   // How likely chance is to give the edge this much weight or more.
   p_value: F64,
+  // The p-value after correcting for the number of tests. This is what a threshold is applied to.
+  adjusted_p_value: F64,
 }
 
-data TestedLink { link: Link, p_value: F64 }
+data ScoredLink { link: Link, p_value: F64, adjusted_p_value: F64 }
 
 // A network whose edges have been scored.
 pub type Network {
   nodes: Names,
   // The most surprising link comes first.
-  ranked: List<TestedLink>,
+  ranked: List<ScoredLink>,
 }
 
 // Scores weighted edges with the disparity filter.
-export fn Network.from_edges(edges: [Edge], direction: Direction = :undirected) -> Network
-    fails InvalidEdge {
+export fn Network.from_edges(
+  edges: [Edge],
+  correction: Correction = :benjamini_hochberg,
+  direction: Direction = :undirected,
+) -> Network fails InvalidEdge {
   nodes = weighted.node_names(edges)
   var found = weighted.to_links(edges, nodes, direction)
   links.sort_heaviest_first(edit found)
-  ranked = rank(found, disparity.p_values(found, nodes.count(), direction))
-  Network { nodes, ranked }
+  p_values = disparity.p_values(found, nodes.count(), direction)
+
+  // An edge may pass at either end, so it has two chances to be a fluke.
+  family = Family { candidates: found.size, tests_per_candidate: 2 }
+  Network { nodes, ranked: rank(found, p_values, family, correction) }
 }
 
-// Sorts links by their p-values. Those that tie keep their order.
-fn rank(found: [Link], p_values: [F64]) -> List<TestedLink> {
+// Sorts links by their p-values, and corrects those. Links that tie keep their order.
+fn rank(
+  found: [Link],
+  p_values: [F64],
+  family: Family,
+  correction: Correction,
+) -> List<ScoredLink> {
   require p_values.size == found.size
 
-  var ranked =
-    List.filled_by(found.size, at => TestedLink { link: found[at], p_value: p_values[at] })
-  ranked.sort_by_int(tested => links.sort_key(tested.p_value))
+  var ranked = List.filled_by(found.size, at => ScoredLink {
+    link: found[at],
+    p_value: p_values[at],
+    adjusted_p_value: p_values[at],
+  })
+
+  ranked.sort_by_int(scored => links.sort_key(scored.p_value))
+  adjusted = corrections.adjust(ranked.map(scored => scored.p_value), family, correction)
+  for at in 0..ranked.size { ranked[at].adjusted_p_value = adjusted[at] }
   ranked
 }
 
@@ -59,23 +80,24 @@ export fn Network.node_count(self) -> Int { @nodes.count() }
 
 export fn Network.edge_count(self) -> Int { @ranked.size }
 
-// Returns the edges whose p-value is at most the threshold, most surprising first. A threshold of 1
-// returns every edge.
+// Returns the edges whose adjusted p-value is at most the threshold, most surprising first. A
+// threshold of 1 returns every edge.
 export fn Network.survivors(self, threshold: Threshold) -> List<Survivor> {
   var kept = List<Survivor>()
   for at in 0..@ranked.size {
-    if @ranked[at].p_value <= threshold { kept.push(@survivor(at)) }
+    if @ranked[at].adjusted_p_value <= threshold { kept.push(@survivor(at)) }
   }
 
   kept
 }
 
 fn Network.survivor(self, at: Size) -> Survivor {
-  TestedLink { link, p_value } = @ranked[at]
+  ScoredLink { link, p_value, adjusted_p_value } = @ranked[at]
   Survivor {
     source: @nodes.name(link.source),
     target: @nodes.name(link.target),
     weight: link.weight,
     p_value,
+    adjusted_p_value,
   }
 }

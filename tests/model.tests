@@ -1,5 +1,5 @@
 // Slow, plain versions of the textbook definitions. They call nothing of the package's.
-import backbone { Edge }
+import backbone { Correction, Edge }
 
 pub fn is_close(actual: F64, expected: F64) -> Bool { actual.is_near(expected, expected * 1e-9) }
 
@@ -17,4 +17,30 @@ fn disparity_among(rivals: [Edge], edge: Edge) -> F64 {
   strength = rivals.sum(rival => rival.weight)
   degree = rivals.count(rival => rival.weight > 0.0)
   (1.0 - edge.weight / strength).powi(degree - 1)
+}
+
+// Returns how many of the smallest p-values are significant.
+pub fn accepted_count(p_values: [F64], correction: Correction, threshold: F64) -> Int {
+  sorted = p_values.sorted()
+  tests = sorted.size
+  match correction {
+    :uncorrected => sorted.count(p => p <= threshold)
+    :bonferroni => sorted.count(p => p <= threshold / F64(tests))
+    :holm => {
+      var accepted = 0
+      while accepted < tests and sorted[accepted] <= threshold / F64(tests - accepted) {
+        accepted += 1
+      }
+
+      accepted
+    }
+    :benjamini_hochberg => {
+      var accepted = tests
+      while accepted > 0 and sorted[accepted - 1] > threshold * F64(accepted) / F64(tests) {
+        accepted -= 1
+      }
+
+      accepted
+    }
+  }
 }

@@ -34,3 +34,8 @@ pub fn edges_from(draws: [(Node, Node, u16)], is_directed: Bool) -> List<Edge> {
 
   edges
 }
+
+// No small fraction is near one of these, so rounding can't decide which side an edge falls on.
+pub const odd_thresholds = [
+  0.00012345678, 0.04987654321, 0.31415926535, 0.70710678118, 0.98765432198,
+]

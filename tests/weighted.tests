@@ -1,15 +1,16 @@
-import backbone { InvalidEdge, Network }
+import backbone { Correction, InvalidEdge, Network }
+import random
 import ./model
 import ./samples { Node, edge, edges_from, roads, routes }
 
 test "small nodes keep a link that's lighter than some that are dropped" {
-  network = Network.from_edges(roads())
+  network = Network.from_edges(roads(), :uncorrected)
   expect network.node_count() == 5 and network.edge_count() == 6
   expect routes(network.survivors(0.05)) == "farm-mill city-port"  // 1/100, and then 200/9200.
 }
 
 test "an edge that's exactly on the threshold survives" {
-  network = Network.from_edges([edge("a", "b", 19.0), edge("a", "c", 1.0)])
+  network = Network.from_edges([edge("a", "b", 19.0), edge("a", "c", 1.0)], :uncorrected)
   expect routes(network.survivors(0.05)) == "a-b"
   expect routes(network.survivors(0.049)) == ""
 }
@@ -68,4 +69,40 @@ test "the order of the edges makes no difference" (draws: List<(Node, Node, u16)
   edges = edges_from(draws, false)
   expect Network.from_edges(edges).survivors(1.0)
     == Network.from_edges(edges.reversed()).survivors(1.0)
+}
+
+test "the default correction is Benjamini-Hochberg, over both ends of every edge" {
+  best = Network.from_edges(roads()).survivors(0.2)
+  expect routes(best) == "farm-mill city-port"
+  expect model.is_close(best[1].adjusted_p_value, 200.0 / 9200.0 * 12.0 / 2.0)
+}
+
+test "the survivors are those that the textbook procedure accepts" (
+  draws: List<(Node, Node, u16)>,
+  correction: Correction,
+) {
+  edges = edges_from(draws, false).filter(given => given.weight > 0.0)
+  network = Network.from_edges(edges, correction)
+  chances = if correction is :uncorrected { 1.0 } else { 2.0 }
+  p_values = edges.map(given => chances * model.disparity(edges, given, false))
+  for threshold in samples.odd_thresholds {
+    accepted = model.accepted_count(p_values, correction, threshold)
+    expect network.survivors(threshold) == network.survivors(1.0)[..accepted]
+  }
+}
+
+// Exponential weights split each node's total just as the filter's null model says.
+test "pure noise has a backbone no more often than the threshold allows" {
+  correction: Correction = each(:benjamini_hochberg, :holm, :bonferroni)
+  var rng = random.new(1), fooled = 0
+  for _ in 0..1000 {
+    var edges = List<backbone.Edge>()
+    for a in 0..12 {
+      for b in 0..a { edges.push(edge("{a}", "{b}", -(1.0 - rng.float()).ln())) }
+    }
+
+    if not Network.from_edges(edges, correction).survivors(0.2).is_empty() { fooled += 1 }
+  }
+
+  expect 100 <= fooled <= 200
 }
