@@ -1,0 +1,37 @@
+// The chance that two items would share so many groups if each had picked its groups at random.
+
+// A term this much smaller than a sum no longer changes it.
+const negligible = 1e-18
+
+// Two items, which belong to `first` and `second` of the groups.
+pub data Picks { groups: Int, first: Int, second: Int }
+  where 0 <= first <= groups, 0 <= second <= groups
+
+// Returns the probability of sharing at least this many groups.
+//
+// It walks outward from the likeliest count, and finds each count's chance relative to that one's.
+// Factorials would overflow, and their logarithms lose digits when there are many groups.
+pub fn Picks.p_value(self, shared: Int) -> F64 {
+  likeliest = Int(i128(@first + 1) * (@second + 1) / (@groups + 2))
+  var fewer = 0.0, at_least = 0.0, chance = 1.0
+  for count in likeliest..=min(@first, @second) {
+    if count < shared { fewer += chance } else { at_least += chance }
+    chance *= @next_ratio(count)
+    if chance <= at_least * negligible { break }
+  }
+
+  chance = 1.0
+  for count in reverse max(0, @first + @second - @groups)..likeliest {
+    chance /= @next_ratio(count)
+    if chance <= negligible { break }
+    if count < shared { fewer += chance } else { at_least += chance }
+  }
+
+  at_least / (fewer + at_least)
+}
+
+// Returns the chance of sharing exactly count + 1 groups, over that of sharing exactly count.
+fn Picks.next_ratio(self, count: Int) -> F64 {
+  in_neither = @groups - @first - @second + count
+  F64(@first - count) * F64(@second - count) / (F64(count + 1) * F64(in_neither + 1))
+}
