@@ -7,6 +7,7 @@ import ./core/corrections { Family }
 import ./core/disparity
 import ./core/links { Link }
 import ./core/names { Names }
+import ./core/roster { Roster }
 import ./core/weighted
 
 pub type Correction = corrections.Correction
@@ -14,6 +15,7 @@ pub type Direction = links.Direction
 pub type Edge = weighted.Edge
 pub type Flaw = weighted.Flaw
 pub type InvalidEdge = weighted.InvalidEdge
+pub type Membership = roster.Membership
 
 // A significance level, such as 0.05. A smaller one is tighter.
 pub type Threshold = F64 where 0.0 <= it <= 1.0
@@ -22,7 +24,7 @@ pub type Threshold = F64 where 0.0 <= it <= 1.0
 pub data Survivor {
   source: Text,
   target: Text,
-  // The weight that was given.
+  // The weight that was given, or the number of groups that the two items share.
   weight: F64,
   // How likely chance is to give the edge this much weight or more.
   p_value: F64,
@@ -53,6 +55,22 @@ export fn Network.from_edges(
   // An edge may pass at either end, so it has two chances to be a fluke.
   family = Family { candidates: found.size, tests_per_candidate: 2 }
   Network { nodes, ranked: rank(found, p_values, family, correction) }
+}
+
+// Joins each pair of items that share a group, and scores the pairs with the hypergeometric test.
+export fn Network.from_memberships(
+  memberships: [Membership],
+  correction: Correction = :benjamini_hochberg,
+) -> Network {
+  members = Roster.new(memberships)
+  var found = members.to_links()
+  links.sort_heaviest_first(edit found)
+  p_values = found.map(link => members.p_value(link))
+
+  // Any pair could have come to share a group by chance, so those that share none count too.
+  item_count = members.items.count()
+  family = Family { candidates: item_count * (item_count - 1) / 2, tests_per_candidate: 1 }
+  Network { nodes: members.items, ranked: rank(found, p_values, family, correction) }
 }
 
 // Sorts links by their p-values, and corrects those. Links that tie keep their order.

@@ -1,5 +1,5 @@
 // Slow, plain versions of the textbook definitions. They call nothing of the package's.
-import backbone { Correction, Edge }
+import backbone { Correction, Edge, Membership }
 
 pub fn is_close(actual: F64, expected: F64) -> Bool { actual.is_near(expected, expected * 1e-9) }
 
@@ -43,4 +43,23 @@ pub fn accepted_count(p_values: [F64], correction: Correction, threshold: F64) -
       accepted
     }
   }
+}
+
+pub fn groups_of(memberships: [Membership], item: Str) -> Set<Text> {
+  Set.of(memberships.filter(given => given.item == item).map(given => given.group))
+}
+
+pub fn hypergeometric(groups: Int, first: Int, second: Int, shared: Int) -> F64 {
+  var ways = 0
+  for count in shared..=second {
+    ways += choose(first, count) * choose(groups - first, second - count)
+  }
+
+  F64(ways) / F64(choose(groups, second))
+}
+
+fn choose(total: Int, picked: Int) -> Int {
+  var ways = 1
+  for done in 0..picked { ways = ways * (total - done) / (done + 1) }
+  ways
 }

@@ -1,5 +1,5 @@
 // Inputs that several test files share.
-import backbone { Edge, Survivor }
+import backbone { Edge, Membership, Survivor }
 
 pub fn edge(source: Str, target: Str, weight: F64) -> Edge { Edge { source, target, weight } }
 
@@ -39,3 +39,11 @@ pub fn edges_from(draws: [(Node, Node, u16)], is_directed: Bool) -> List<Edge> {
 pub const odd_thresholds = [
   0.00012345678, 0.04987654321, 0.31415926535, 0.70710678118, 0.98765432198,
 ]
+
+// Reads groups such as "chess: ann bo".
+pub fn clubs(lines: [Str]) -> List<Membership> {
+  lines.flat_map(line => {
+    (group, members) = line.cut(':')
+    (members else panic("a line needs a colon")).words().map(item => Membership { item, group })
+  })
+}
