@@ -5,8 +5,9 @@ pub module
 
 import ./core/corrections { Family }
 import ./core/disparity
-import ./core/links { Link }
+import ./core/links
 import ./core/names { Names }
+import ./core/ranking { RankedLink, rank }
 import ./core/roster { Roster }
 import ./core/weighted
 
@@ -30,15 +31,15 @@ pub data Survivor {
   p_value: F64,
   // The p-value after correcting for the number of tests. This is what a threshold is applied to.
   adjusted_p_value: F64,
+  // True if the edge didn't pass the threshold, and was kept only to preserve connectivity.
+  is_connector: Bool,
 }
-
-data ScoredLink { link: Link, p_value: F64, adjusted_p_value: F64 }
 
 // A network whose edges have been scored.
 pub type Network {
   nodes: Names,
   // The most surprising link comes first.
-  ranked: List<ScoredLink>,
+  ranked: List<RankedLink>,
 }
 
 // Scores weighted edges with the disparity filter.
@@ -73,49 +74,37 @@ export fn Network.from_memberships(
   Network { nodes: members.items, ranked: rank(found, p_values, family, correction) }
 }
 
-// Sorts links by their p-values, and corrects those. Links that tie keep their order.
-fn rank(
-  found: [Link],
-  p_values: [F64],
-  family: Family,
-  correction: Correction,
-) -> List<ScoredLink> {
-  require p_values.size == found.size
-
-  var ranked = List.filled_by(found.size, at => ScoredLink {
-    link: found[at],
-    p_value: p_values[at],
-    adjusted_p_value: p_values[at],
-  })
-
-  ranked.sort_by_int(scored => links.sort_key(scored.p_value))
-  adjusted = corrections.adjust(ranked.map(scored => scored.p_value), family, correction)
-  for at in 0..ranked.size { ranked[at].adjusted_p_value = adjusted[at] }
-  ranked
-}
-
 export fn Network.node_count(self) -> Int { @nodes.count() }
 
 export fn Network.edge_count(self) -> Int { @ranked.size }
 
 // Returns the edges whose adjusted p-value is at most the threshold, most surprising first. A
 // threshold of 1 returns every edge.
-export fn Network.survivors(self, threshold: Threshold) -> List<Survivor> {
+//
+// To preserve connectivity, it adds the fewest edges that keep connected nodes connected, ignoring
+// direction. It picks the most surprising ones that will do, and marks them as connectors.
+export fn Network.survivors(
+  self,
+  threshold: Threshold,
+  preserve_connectivity: Bool = false,
+) -> List<Survivor> {
   var kept = List<Survivor>()
-  for at in 0..@ranked.size {
-    if @ranked[at].adjusted_p_value <= threshold { kept.push(@survivor(at)) }
+  for ranked in @ranked {
+    if ranked.passes(threshold) or ranked.is_protected(preserve_connectivity) {
+      kept.push(@survivor(ranked, threshold))
+    }
   }
 
   kept
 }
 
-fn Network.survivor(self, at: Size) -> Survivor {
-  ScoredLink { link, p_value, adjusted_p_value } = @ranked[at]
+fn Network.survivor(self, ranked: RankedLink, threshold: Threshold) -> Survivor {
   Survivor {
-    source: @nodes.name(link.source),
-    target: @nodes.name(link.target),
-    weight: link.weight,
-    p_value,
-    adjusted_p_value,
+    source: @nodes.name(ranked.link.source),
+    target: @nodes.name(ranked.link.target),
+    weight: ranked.link.weight,
+    p_value: ranked.p_value,
+    adjusted_p_value: ranked.adjusted_p_value,
+    is_connector: not ranked.passes(threshold),
   }
 }

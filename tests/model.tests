@@ -1,5 +1,5 @@
 // Slow, plain versions of the textbook definitions. They call nothing of the package's.
-import backbone { Correction, Edge, Membership }
+import backbone { Correction, Edge, Membership, Survivor }
 
 pub fn is_close(actual: F64, expected: F64) -> Bool { actual.is_near(expected, expected * 1e-9) }
 
@@ -62,4 +62,25 @@ fn choose(total: Int, picked: Int) -> Int {
   var ways = 1
   for done in 0..picked { ways = ways * (total - done) / (done + 1) }
   ways
+}
+
+pub fn linked_nodes(edges: [Survivor]) -> Set<Text> {
+  Set.of(edges.map(edge => edge.source) + edges.map(edge => edge.target))
+}
+
+// A node without edges is a component of its own.
+pub fn component_count(edges: [Survivor], node_count: Int) -> Int {
+  var reached = Set<Text>(), components = 0
+  for start in linked_nodes(edges) {
+    if not reached.add(start) { continue }
+    components += 1
+    for _ in 0..node_count {
+      for edge in edges {
+        if reached.has(edge.source) { reached.add(edge.target) }
+        if reached.has(edge.target) { reached.add(edge.source) }
+      }
+    }
+  }
+
+  components + node_count - reached.size
 }

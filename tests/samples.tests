@@ -1,5 +1,5 @@
 // Inputs that several test files share.
-import backbone { Edge, Membership, Survivor }
+import backbone { Correction, Edge, Membership, Network, Survivor }
 
 pub fn edge(source: Str, target: Str, weight: F64) -> Edge { Edge { source, target, weight } }
 
@@ -46,4 +46,29 @@ pub fn clubs(lines: [Str]) -> List<Membership> {
     (group, members) = line.cut(':')
     (members else panic("a line needs a colon")).words().map(item => Membership { item, group })
   })
+}
+
+pub type Input = undirected | directed | memberships
+
+// Generated values that describe a network of any kind.
+pub data Recipe { input: Input, draws: List<(Node, Node, u16)>, correction: Correction }
+
+pub fn Recipe.network(self) -> Network {
+  match @input {
+    :undirected => Network.from_edges(edges_from(@draws, false), @correction)
+    :directed => Network.from_edges(edges_from(@draws, true), @correction, :directed)
+    :memberships => {
+      memberships =
+        @draws.map(((item, group, _)) => Membership { item: "{item}", group: "{group}" })
+      Network.from_memberships(memberships, @correction)
+    }
+  }
+}
+
+// Returns thresholds in ascending order, including each that an edge is exactly on or just misses.
+pub fn thresholds(network: Network) -> List<F64> {
+  scores = network.survivors(1.0).map(kept => kept.adjusted_p_value)
+  var all = (scores + scores.map(score => score.nextafter(0.0)) + [0.0, 1.0]).sorted()
+  all.dedup()
+  all
 }

@@ -1,0 +1,39 @@
+// Settles everything about each link that doesn't depend on the threshold.
+import ./corrections { Correction, Family }
+import ./forest
+import ./links { Link }
+
+pub data RankedLink {
+  link: Link,
+  p_value: F64,
+  adjusted_p_value: F64,
+  // Whether it joins two nodes that the links ranked above it leave apart. The links that pass a
+  // threshold are always the top ranks, so the rest of the forest is the least that can join them.
+  is_in_forest: Bool,
+}
+
+// Sorts links by their p-values, and corrects those. Links that tie keep their order.
+pub fn rank(
+  found: [Link],
+  p_values: [F64],
+  family: Family,
+  correction: Correction,
+) -> List<RankedLink> {
+  require p_values.size == found.size
+
+  var tested = List.filled_by(found.size, at => (found[at], p_values[at]))
+  tested.sort_by_int(((_, p_value)) => links.sort_key(p_value))
+  adjusted = corrections.adjust(tested.map(((_, p_value)) => p_value), family, correction)
+  marks = forest.mark(tested.map(((link, _)) => link))
+  List.filled_by(tested.size, at => {
+    (link, p_value) = tested[at]
+    RankedLink { link, p_value, adjusted_p_value: adjusted[at], is_in_forest: marks[at] }
+  })
+}
+
+pub fn RankedLink.passes(self, threshold: F64) -> Bool { @adjusted_p_value <= threshold }
+
+// Whether the link is kept even at thresholds that it doesn't pass.
+pub fn RankedLink.is_protected(self, preserve_connectivity: Bool) -> Bool {
+  preserve_connectivity and @is_in_forest
+}

@@ -1,0 +1,42 @@
+import backbone { Network, Survivor }
+import ./model
+import ./samples { Recipe, edge, roads, routes, thresholds }
+
+test "connectors are the most surprising edges that join things up, and are marked" {
+  kept = Network.from_edges(roads(), :uncorrected).survivors(0.05, preserve_connectivity: true)
+  expect routes(kept) == "farm-mill city-port port-town town-farm"
+  expect kept.map(edge => edge.is_connector) == [false, false, true, true]
+}
+
+test "of equally surprising connectors, the heavier is chosen, and then the first by name" {
+  even = [edge("b", "c", 1.0), edge("c", "a", 1.0), edge("a", "b", 1.0)]
+  expect routes(Network.from_edges(even).survivors(0.05, true)) == "a-b c-a"
+
+  cycle = [edge("a", "b", 1.0), edge("b", "c", 2.0), edge("c", "a", 3.0)]
+  expect routes(Network.from_edges(cycle, direction: :directed).survivors(0.05, true)) == "c-a b-c"
+}
+
+test "connectors restore every connection, and none is spare" (recipe: Recipe) {
+  network = recipe.network()
+  nodes = network.node_count()
+  components = model.component_count(network.survivors(1.0), nodes)
+  for threshold in thresholds(network) {
+    plain = network.survivors(threshold)
+    joined = network.survivors(threshold, preserve_connectivity: true)
+    expect joined.filter(kept => not kept.is_connector) == plain
+    expect joined.all(kept => kept.is_connector == (kept.adjusted_p_value > threshold))
+    expect model.component_count(joined, nodes) == components
+    expect joined.size - plain.size == model.component_count(plain, nodes) - components
+  }
+}
+
+test "tightening the threshold never adds an edge" (recipe: Recipe, preserve_connectivity: Bool) {
+  network = recipe.network()
+  var looser = network.survivors(1.0)
+  for threshold in reverse thresholds(network) {
+    tighter = network.survivors(threshold, preserve_connectivity)
+      .map(kept => Survivor { ..kept, is_connector: false })
+    expect tighter.all(kept => looser.has(kept))
+    looser = tighter
+  }
+}
