@@ -4,6 +4,7 @@
 pub module
 
 import ./core/corrections { Family }
+import ./core/curve
 import ./core/disparity
 import ./core/links
 import ./core/names { Names }
@@ -12,6 +13,7 @@ import ./core/roster { Roster }
 import ./core/weighted
 
 pub type Correction = corrections.Correction
+pub type CurvePoint = curve.CurvePoint
 pub type Direction = links.Direction
 pub type Edge = weighted.Edge
 pub type Flaw = weighted.Flaw
@@ -107,4 +109,10 @@ fn Network.survivor(self, ranked: RankedLink, threshold: Threshold) -> Survivor 
     adjusted_p_value: ranked.adjusted_p_value,
     is_connector: not ranked.passes(threshold),
   }
+}
+
+// Returns how much survives at each threshold, from 0 up to 1. There's a point for each of those
+// two, and for every threshold between them at which more edges pass.
+export fn Network.curve(self, preserve_connectivity: Bool = false) -> List<CurvePoint> {
+  curve.sweep(@ranked, @nodes.count(), preserve_connectivity)
 }
