@@ -90,11 +90,13 @@ export fn Network.survivors(
   threshold: Threshold,
   preserve_connectivity: Bool = false,
 ) -> List<Survivor> {
+  spec chosen = @ranked.filter(ranked => ranked.is_kept(threshold, preserve_connectivity))
+
+  claim identical(result, chosen.map(ranked => @survivor(ranked, threshold)))
+
   var kept = List<Survivor>()
   for ranked in @ranked {
-    if ranked.passes(threshold) or ranked.is_protected(preserve_connectivity) {
-      kept.push(@survivor(ranked, threshold))
-    }
+    if ranked.is_kept(threshold, preserve_connectivity) { kept.push(@survivor(ranked, threshold)) }
   }
 
   kept

@@ -37,3 +37,7 @@ pub fn RankedLink.passes(self, threshold: F64) -> Bool { @adjusted_p_value <= th
 pub fn RankedLink.is_protected(self, preserve_connectivity: Bool) -> Bool {
   preserve_connectivity and @is_in_forest
 }
+
+pub fn RankedLink.is_kept(self, threshold: F64, preserve_connectivity: Bool) -> Bool {
+  @passes(threshold) or @is_protected(preserve_connectivity)
+}

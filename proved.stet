@@ -1,0 +1,46 @@
+// The package's promises, stated about the calls that a user makes. Users can't import this file.
+import ./backbone { Network, Survivor, Threshold }
+
+// The same edge with the same weight and scores, which may be a connector in only one of the two.
+spec fn is_same_edge(a: Survivor, b: Survivor) -> Bool {
+  a.source == b.source
+    and a.target == b.target
+    and identical(a.weight, b.weight)
+    and identical(a.p_value, b.p_value)
+    and identical(a.adjusted_p_value, b.adjusted_p_value)
+}
+
+pub proof fn tightening_adds_no_edge(
+  network: Network,
+  tight: Threshold,
+  loose: Threshold,
+  preserve: Bool,
+) {
+  require tight <= loose
+
+  claim if network.survivors(loose, preserve) returns looser {
+    every kept in network.survivors(tight, preserve) {
+      any other in looser { is_same_edge(kept, other) }
+    }
+  }
+}
+
+pub proof fn connectors_are_marked(network: Network, threshold: Threshold, preserve: Bool) {
+  claim every kept in network.survivors(threshold, preserve) {
+    if kept.adjusted_p_value <= threshold {
+      not kept.is_connector
+    } else {
+      kept.is_connector and preserve
+    }
+  }
+}
+
+pub proof fn passing_edges_survive(network: Network, threshold: Threshold, preserve: Bool) {
+  claim if network.survivors(threshold, preserve) returns survivors {
+    every edge in network.survivors(1.0) {
+      if edge.adjusted_p_value <= threshold {
+        any kept in survivors { is_same_edge(edge, kept) }
+      }
+    }
+  }
+}
