@@ -50,6 +50,24 @@ export fn Network.from_edges(
   correction: Correction = :benjamini_hochberg,
   direction: Direction = :undirected,
 ) -> Network fails InvalidEdge {
+  // No edge is invented, changed or lost.
+  claim if succeeds {
+    every ranked in result.ranked {
+      any edge in edges { weighted.stands_for(ranked.link, edge, result.nodes) }
+    }
+  }
+
+  claim if succeeds {
+    every edge in edges {
+      edge.weight == 0.0
+        or any ranked in result.ranked { weighted.stands_for(ranked.link, edge, result.nodes) }
+    }
+  }
+
+  claim if succeeds {
+    result.edge_count() == edges.count(edge => edge.weight != 0.0)
+  }
+
   nodes = weighted.node_names(edges)
   var found = weighted.to_links(edges, nodes, direction)
   links.sort_heaviest_first(edit found)

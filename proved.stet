@@ -1,5 +1,5 @@
 // The package's promises, stated about the calls that a user makes. Users can't import this file.
-import ./backbone { Network, Survivor, Threshold }
+import ./backbone { Correction, Direction, Edge, Network, Survivor, Threshold }
 
 // The same edge with the same weight and scores, which may be a connector in only one of the two.
 spec fn is_same_edge(a: Survivor, b: Survivor) -> Bool {
@@ -40,6 +40,24 @@ pub proof fn passing_edges_survive(network: Network, threshold: Threshold, prese
     every edge in network.survivors(1.0) {
       if edge.adjusted_p_value <= threshold {
         any kept in survivors { is_same_edge(edge, kept) }
+      }
+    }
+  }
+}
+
+pub proof fn weights_are_exact(
+  edges: [Edge],
+  correction: Correction,
+  direction: Direction,
+  threshold: Threshold,
+  preserve: Bool,
+) {
+  claim if Network.from_edges(edges, correction, direction) returns network {
+    every kept in network.survivors(threshold, preserve) {
+      any given in edges {
+        kept.source == given.source
+          and kept.target == given.target
+          and identical(kept.weight, given.weight)
       }
     }
   }

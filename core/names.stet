@@ -12,6 +12,8 @@ pub fn Names.new(take names: Set<Text>) -> Names {
 pub fn Names.count(self) -> Size { @sorted.size }
 
 pub fn Names.id(self, name: Str) -> NodeId {
+  claim result < @count() and @name(result) == name
+
   u32(@sorted.position(name) else panic("only the names that were numbered are looked up"))
 }
 

@@ -21,6 +21,15 @@ pub fn rank(
 ) -> List<RankedLink> {
   require p_values.size == found.size
 
+  claim result.size == found.size
+  claim every ranked in result {
+    any link in found { identical(ranked.link, link) }
+  }
+
+  claim every link in found {
+    any ranked in result { identical(ranked.link, link) }
+  }
+
   var tested = List.filled_by(found.size, at => (found[at], p_values[at]))
   tested.sort_by_int(((_, p_value)) => links.sort_key(p_value))
   adjusted = corrections.adjust(tested.map(((_, p_value)) => p_value), family, correction)

@@ -32,8 +32,30 @@ pub fn node_names(edges: [Edge]) -> Names {
   Names.new(seen)
 }
 
+pub spec fn stands_for(link: Link, edge: Edge, nodes: Names) -> Bool {
+  link.source < nodes.count()
+    and nodes.name(link.source) == edge.source
+    and link.target < nodes.count()
+    and nodes.name(link.target) == edge.target
+    and identical(link.weight, edge.weight)
+}
+
 // Returns a link for each edge that has weight, in the order of their ends.
 pub fn to_links(edges: [Edge], nodes: Names, direction: Direction) -> List<Link> {
+  claim if succeeds {
+    every link in result {
+      any edge in edges { stands_for(link, edge, nodes) }
+    }
+  }
+
+  claim if succeeds {
+    every edge in edges {
+      edge.weight == 0.0 or any link in result { stands_for(link, edge, nodes) }
+    }
+  }
+
+  claim if succeeds { result.size == edges.count(edge => edge.weight != 0.0) }
+
   var found = List<Link>()
   for edge in edges {
     if not edge.weight.is_finite() or edge.weight < 0.0 {
