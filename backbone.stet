@@ -6,6 +6,7 @@ pub module
 import ./core/corrections { Family }
 import ./core/curve
 import ./core/disparity
+import ./core/forest { Split }
 import ./core/links
 import ./core/names { Names }
 import ./core/ranking { RankedLink, rank }
@@ -43,6 +44,7 @@ pub type Network {
   // The most surprising link comes first.
   ranked: List<RankedLink>,
 }
+  claim ranking.forest_spans(@ranked)
 
 // Scores weighted edges with the disparity filter.
 export fn Network.from_edges(
@@ -111,6 +113,14 @@ export fn Network.survivors(
   spec chosen = @ranked.filter(ranked => ranked.is_kept(threshold, preserve_connectivity))
 
   claim identical(result, chosen.map(ranked => @survivor(ranked, threshold)))
+
+  // However the nodes are split in two, a survivor crosses the split if any link does.
+  claim if preserve_connectivity {
+    every split: Split {
+      @ranked.any(ranked => split.is_crossed_by(ranked.link))
+        == chosen.any(ranked => split.is_crossed_by(ranked.link))
+    }
+  }
 
   var kept = List<Survivor>()
   for ranked in @ranked {

@@ -1,6 +1,6 @@
 // Settles everything about each link that doesn't depend on the threshold.
 import ./corrections { Correction, Family }
-import ./forest
+import ./forest { Split }
 import ./links { Link }
 
 pub data RankedLink {
@@ -21,7 +21,7 @@ pub fn rank(
 ) -> List<RankedLink> {
   require p_values.size == found.size
 
-  claim result.size == found.size
+  claim result.size == found.size and forest_spans(result)
   claim every ranked in result {
     any link in found { identical(ranked.link, link) }
   }
@@ -49,4 +49,13 @@ pub fn RankedLink.is_protected(self, preserve_connectivity: Bool) -> Bool {
 
 pub fn RankedLink.is_kept(self, threshold: F64, preserve_connectivity: Bool) -> Bool {
   @passes(threshold) or @is_protected(preserve_connectivity)
+}
+
+// However the nodes are split in two, if any link crosses the split then one in the forest does.
+pub spec fn forest_spans(all: [RankedLink]) -> Bool {
+  every split: Split {
+    if any ranked in all { split.is_crossed_by(ranked.link) } {
+      any ranked in all { ranked.is_in_forest and split.is_crossed_by(ranked.link) }
+    }
+  }
 }
