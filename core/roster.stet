@@ -10,9 +10,11 @@ pub data Membership { item: Text, group: Text }
 pub type Roster {
   pub readonly items: Names,
   groups: Names,
-  // Each item's groups, without repeats.
+  // Each item's groups.
   groups_of: List<List<NodeId>>,
 }
+  claim @groups_of.size == @items.count()
+  claim every joined in @groups_of { overlaps.is_ascending(joined) }
 
 pub fn Roster.new(memberships: [Membership]) -> Roster {
   var item_names = Set<Text>(), group_names = Set<Text>()
