@@ -85,8 +85,22 @@ export fn Network.from_memberships(
   memberships: [Membership],
   correction: Correction = :benjamini_hochberg,
 ) -> Network {
+  claim every ranked in result.ranked {
+    roster.has_exact_count(ranked.link, result.nodes, memberships)
+  }
+
+  // No pair that shares a group is missed.
+  claim every a in memberships {
+    every b in memberships {
+      if a.group == b.group and a.item != b.item {
+        any ranked in result.ranked { roster.joins(ranked.link, result.nodes, a.item, b.item) }
+      }
+    }
+  }
+
   members = Roster.new(memberships)
   var found = members.to_links()
+  proof roster.links_match_memberships(members, memberships, found)
   links.sort_heaviest_first(edit found)
   p_values = found.map(link => members.p_value(link))
 

@@ -1,5 +1,6 @@
 // The package's promises, stated about the calls that a user makes. Users can't import this file.
-import ./backbone { Correction, Direction, Edge, Network, Survivor, Threshold }
+import ./backbone { Correction, Direction, Edge, Membership, Network, Survivor, Threshold }
+import ./core/roster
 
 // The same edge with the same weight and scores, which may be a connector in only one of the two.
 spec fn is_same_edge(a: Survivor, b: Survivor) -> Bool {
@@ -59,6 +60,19 @@ pub proof fn weights_are_exact(
           and kept.target == given.target
           and identical(kept.weight, given.weight)
       }
+    }
+  }
+}
+
+pub proof fn counts_are_exact(
+  memberships: [Membership],
+  correction: Correction,
+  threshold: Threshold,
+  preserve: Bool,
+) {
+  claim if Network.from_memberships(memberships, correction) returns network {
+    every kept in network.survivors(threshold, preserve) {
+      roster.is_shared_count(kept.weight, memberships, kept.source, kept.target)
     }
   }
 }

@@ -13,8 +13,11 @@ pub fn Names.count(self) -> Size { @sorted.size }
 
 pub fn Names.id(self, name: Str) -> NodeId {
   claim result < @count() and @name(result) == name
+  claim @find(name) == result
 
   u32(@sorted.position(name) else panic("only the names that were numbered are looked up"))
 }
 
 pub fn Names.name(self, id: NodeId) -> Str { @sorted.key_at(id) }
+
+pub spec fn Names.find(self, name: Str) -> NodeId? { u32.of(try @sorted.position(name)) }
