@@ -44,6 +44,7 @@ pub type Network {
   // The most surprising link comes first.
   ranked: List<RankedLink>,
 }
+  claim every ranked in @ranked { max(ranked.link.source, ranked.link.target) < @nodes.count() }
   claim ranking.forest_spans(@ranked)
 
 // Scores weighted edges with the disparity filter.
@@ -128,14 +129,6 @@ export fn Network.survivors(
 
   claim identical(result, chosen.map(ranked => @survivor(ranked, threshold)))
 
-  // However the nodes are split in two, a survivor crosses the split if any link does.
-  claim if preserve_connectivity {
-    every split: Split {
-      @ranked.any(ranked => split.is_crossed_by(ranked.link))
-        == chosen.any(ranked => split.is_crossed_by(ranked.link))
-    }
-  }
-
   var kept = List<Survivor>()
   for ranked in @ranked {
     if ranked.is_kept(threshold, preserve_connectivity) { kept.push(@survivor(ranked, threshold)) }
@@ -159,4 +152,20 @@ fn Network.survivor(self, ranked: RankedLink, threshold: Threshold) -> Survivor 
 // two, and for every threshold between them at which more edges pass.
 export fn Network.curve(self, preserve_connectivity: Bool = false) -> List<CurvePoint> {
   curve.sweep(@ranked, @nodes.count(), preserve_connectivity)
+}
+
+// Restates the claim that the forest spans the network, for a split that's given by names.
+internal proof fn forest_crosses(network: Network, one_side: [Text]) {
+  claim if any ranked in network.ranked { network.crosses(ranked, one_side) } {
+    any ranked in network.ranked { ranked.is_in_forest and network.crosses(ranked, one_side) }
+  }
+
+  split = Split { one_side: network.nodes.ids_of(one_side) }
+  prove every ranked in network.ranked {
+    split.is_crossed_by(ranked.link) == network.crosses(ranked, one_side)
+  }
+}
+
+spec fn Network.crosses(self, ranked: RankedLink, one_side: [Text]) -> Bool {
+  @nodes.is_one_of(ranked.link.source, one_side) != @nodes.is_one_of(ranked.link.target, one_side)
 }

@@ -76,3 +76,20 @@ pub proof fn counts_are_exact(
     }
   }
 }
+
+// However the nodes are split in two, if any edge crosses the split then a survivor does.
+pub proof fn connectivity_is_preserved(network: Network, threshold: Threshold, one_side: [Text]) {
+  claim if network.survivors(threshold, preserve_connectivity: true) returns survivors {
+    every edge in network.survivors(1.0) {
+      if crosses(edge, one_side) {
+        any kept in survivors { crosses(kept, one_side) }
+      }
+    }
+  }
+
+  backbone.forest_crosses(network, one_side)
+}
+
+spec fn crosses(edge: Survivor, one_side: [Text]) -> Bool {
+  one_side.has(edge.source) != one_side.has(edge.target)
+}

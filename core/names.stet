@@ -21,3 +21,15 @@ pub fn Names.id(self, name: Str) -> NodeId {
 pub fn Names.name(self, id: NodeId) -> Str { @sorted.key_at(id) }
 
 pub spec fn Names.find(self, name: Str) -> NodeId? { u32.of(try @sorted.position(name)) }
+
+pub spec fn Names.is_one_of(self, id: Int, names: [Text]) -> Bool {
+  0 <= id < @sorted.size and names.has(@sorted.key_at(id))
+}
+
+pub spec fn Names.ids_of(self, names: [Text]) -> [Int] {
+  claim every id in 0..@sorted.size { result.has(id) == @is_one_of(id, names) }
+
+  all = range_list(0, @sorted.size)
+  prove every id in 0..@sorted.size { all[id] == id and all.has(id) }
+  all.filter(id => @is_one_of(id, names))
+}
