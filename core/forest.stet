@@ -14,9 +14,6 @@ pub fn mark(links: [Link]) -> List<Bool> {
   var components = UnionFind.new(), marks = List<Bool>()
   for at, link in links {
     invariant marks.size == at
-    invariant every done in links[..at] {
-      components.smallest_in_set(done.source) == components.smallest_in_set(done.target)
-    }
 
     invariant every split: Split {
       if no_mark_crosses(links, marks, split) {

@@ -23,17 +23,7 @@ fn Counter.add_each(edit self, items: [NodeId]) {
     }
   }
 
-  for at, item in items {
-    invariant every other: NodeId {
-      @counted.has(other) == (other < @counts.size and @counts[other] > 0)
-    }
-
-    invariant every other: NodeId {
-      if other < @counts.size {
-        @counts[other] == (old @counts)[other] + Int(items[..at].has(other))
-      }
-    }
-
+  for item in items {
     if @counts[item] == 0 { @counted.push(item) }
     @counts[item] += 1
   }
@@ -83,14 +73,12 @@ pub fn find_all(groups_of: [List<NodeId>], group_count: Size) -> List<Overlap> {
   var found = List<Overlap>(), partners = Counter.new(groups_of.size)
   for item, groups in groups_of {
     invariant partners.counts.size == groups_of.size and partners.counted.is_empty()
-    invariant every pair in found { is_exact(pair, groups_of) }
     invariant every done: NodeId {
       if done < item { has_partners_of(found, groups_of, done) }
     }
 
     first = u32(item)
     for at, group in groups {
-      invariant partners.counts.size == groups_of.size
       invariant every other: NodeId {
         if other < groups_of.size {
           partners.counts[other]
@@ -122,23 +110,7 @@ fn members_by_group(groups_of: [List<NodeId>], group_count: Size) -> List<List<N
   }
 
   var members_of = List.filled(group_count, List<NodeId>())
-  for item, groups in groups_of {
-    invariant members_of.size == group_count
-      and every members in members_of { is_ascending(members) }
-    invariant every members in members_of {
-      every member in members { member < item }
-    }
-
-    invariant every group: NodeId {
-      every done: NodeId {
-        if group < group_count {
-          members_of[group].has(done) == (done < item and groups_of[done].has(group))
-        }
-      }
-    }
-
-    enroll(edit members_of, u32(item), groups)
-  }
+  for item, groups in groups_of { enroll(edit members_of, u32(item), groups) }
 
   members_of
 }
@@ -155,18 +127,7 @@ fn enroll(edit members_of: [List<NodeId>], item: NodeId, groups: [NodeId]) {
       }
   }
 
-  for at, group in groups {
-    invariant every id, members in members_of {
-      members
-        == if groups[..at].any(done => done == id) {
-          (old members_of)[id] + [item]
-        } else {
-          (old members_of)[id]
-        }
-    }
-
-    members_of[group].push(item)
-  }
+  for group in groups { members_of[group].push(item) }
 }
 
 fn members_after(members: [NodeId], item: NodeId) -> [NodeId] {

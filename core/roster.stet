@@ -36,7 +36,6 @@ fn groups_by_item(memberships: [Membership], items: Names, groups: Names) -> Lis
 
   var groups_of = List.filled(items.count(), List<NodeId>())
   for at, membership in memberships {
-    invariant groups_of.size == items.count()
     invariant lists_exactly(groups_of, memberships[..at], items, groups)
 
     groups_of[items.id(membership.item)].push(groups.id(membership.group))
@@ -166,24 +165,15 @@ proof fn counts_by_name(roster: Roster, memberships: [Membership], link: Link) {
 
   ids = roster.shared(link.source, link.target)
   shared = ids.map(id => copy roster.groups.name(id))
-  prove overlaps.is_ascending(ids)
-  prove every id in ids { id < roster.groups.count() }
   prove every later in 0..shared.size {
     every earlier in 0..later { shared[earlier] != shared[later] }
   }
 
-  prove every group in shared {
-    belongs(memberships, first, group) and belongs(memberships, second, group)
-  }
-
-  prove roster.items.find(first) == link.source and roster.items.find(second) == link.target
   prove every group: Text {
     if belongs(memberships, first, group) and belongs(memberships, second, group) {
       roster.groups.find(group) is some(id) and ids.has(id) and roster.groups.name(id) == group
     }
   }
-
-  prove lists_shared(shared, memberships, first, second)
 }
 
 pub spec fn joins(link: Link, items: Names, first: Str, second: Str) -> Bool {
