@@ -1,7 +1,7 @@
 # Notes
 
 ## Open questions
-- **Which correction is meant?** SPEC.md names none. The default is Benjamini-Hochberg, since it's the kindest to small nodes. Holm, Bonferroni and no correction can be chosen.
+- **Which correction is meant?** SPEC.md names none. The default is Benjamini-Hochberg, since it's the kindest to small nodes. Holm, Bonferroni and no correction can be chosen. Even the default can leave nothing of a small weighted network: at 0.05, the 254 edges of Les Misérables keep none, where no correction keeps 9.
 - **How many tests are there?** A weighted edge can pass at either end, so it counts as two tests. With memberships, every pair of items counts as a test, even a pair that shares nothing. Tools that count one test for each edge keep more edges than this package does, and more flukes than their threshold allows.
 - **Should a node's only edge always survive?** It doesn't here. One edge holds all of its node's weight whatever chance does, so only its other end can speak for it. Preserving connectivity keeps it, marked as a connector.
 - **What do a repeated edge and an edge from a node to itself mean?** Both are refused. Adding repeats up would return a weight that the user never gave, and counting or dropping a loop changes the scores of its node's other edges.
@@ -14,3 +14,11 @@
 5. If I preserve connectivity, nodes that were connected stay connected, by as few connectors as possible.
 6. An edge's scores are those of the test and the correction that I chose, and it survives if it passes.
 7. The curve tells me what I'd really get at each threshold.
+
+## Other rules
+- Names are compared byte for byte, so "Ann" and "ann" are different nodes.
+- An edge of weight 0 is never a repeat, a loop or a connector, but its ends count as nodes.
+- A weighted survivor has its source and target the way round that they were given. In a pair of items, the source is the name that sorts first.
+- A repeated membership counts once. Only the groups and items that some membership names exist, and a group with one member counts.
+- Of edges with the same p-value, the heavier ranks first, and then the first by its ends' names.
+- P-values are floats. One that's within rounding of the threshold may fall on either side, and one below about 1e-323 is 0, which passes even a threshold of 0.
