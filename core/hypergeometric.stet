@@ -3,6 +3,10 @@
 // A term this much smaller than a sum no longer changes it.
 const negligible = 1e-18
 
+// Chances are scaled up, so that a walk can stop before they're subnormal and still lose nothing. A
+// subnormal chance can round back to itself at each step, and so never reach 0.
+const likeliest_chance = 2.0.powi(200)
+
 // Two items, which belong to `first` and `second` of the groups.
 pub data Picks { groups: Int, first: Int, second: Int }
   where 0 <= first <= groups, 0 <= second <= groups
@@ -13,17 +17,17 @@ pub data Picks { groups: Int, first: Int, second: Int }
 // Factorials would overflow, and their logarithms lose digits when there are many groups.
 pub fn Picks.p_value(self, shared: Int) -> F64 {
   likeliest = Int(i128(@first + 1) * (@second + 1) / (@groups + 2))
-  var fewer = 0.0, at_least = 0.0, chance = 1.0
+  var fewer = 0.0, at_least = 0.0, chance = likeliest_chance
   for count in likeliest..=min(@first, @second) {
     if count < shared { fewer += chance } else { at_least += chance }
     chance *= @next_ratio(count)
-    if chance <= at_least * negligible { break }
+    if chance <= at_least * negligible or chance < F64.smallest_normal() { break }
   }
 
-  chance = 1.0
+  chance = likeliest_chance
   for count in reverse max(0, @first + @second - @groups)..likeliest {
     chance /= @next_ratio(count)
-    if chance <= negligible { break }
+    if chance <= likeliest_chance * negligible { break }
     if count < shared { fewer += chance } else { at_least += chance }
   }
 

@@ -38,6 +38,13 @@ test "a chance that's too small for a float is 0, and one too close to 1 is 1" {
   expect picks.p_value(1) == 1.0
 }
 
+// The exact answers are about 6e-323, 3e-350 and less.
+test "a far tail runs out where floats do, however slowly it falls" {
+  picks = Picks { groups: 1_000_000, first: 500_000, second: 500_000 }
+  expect picks.p_value(259_600) == 6e-323
+  expect picks.p_value(each(260_000, 262_000, 280_000)) == 0.0
+}
+
 test "a chance of exactly one in 20 passes a threshold of 0.05, and so on" {
   groups = each(10, 20, 100, 1000)
   expect Picks { groups, first: 1, second: 1 }.p_value(1) <= 1.0 / F64(groups)
