@@ -1,6 +1,6 @@
 import backbone { Network, Survivor }
 import ./model
-import ./samples { Recipe, edge, roads, routes, thresholds }
+import ./samples { Recipe, clubs, edge, roads, routes, thresholds }
 
 test "connectors are the most surprising edges that join things up, and are marked" {
   kept = Network.from_edges(roads(), :uncorrected).survivors(0.05, preserve_connectivity: true)
@@ -14,6 +14,26 @@ test "of equally surprising connectors, the heavier is chosen, and then the firs
 
   cycle = [edge("a", "b", 1.0), edge("b", "c", 2.0), edge("c", "a", 3.0)]
   expect routes(Network.from_edges(cycle, direction: :directed).survivors(0.05, true)) == "c-a b-c"
+}
+
+// Zoe is in every group, so none of her pairs is a surprise, and the heavier comes last by name.
+test "of equally surprising pairs of items, the one that shares more groups is the connector" {
+  network = Network.from_memberships(clubs(["chess: ann bo zoe", "choir: bo zoe", "darts: zoe"]))
+  expect routes(network.survivors(1.0)) == "ann-bo bo-zoe ann-zoe"
+  expect routes(network.survivors(0.05, true)) == "ann-bo bo-zoe"
+}
+
+test "edges rank by p-value, then by weight, and then by their ends' names" (recipe: Recipe) {
+  all = recipe.network().survivors(1.0)
+  expect all == model.in_rank_order(all.reversed(), recipe.input is :directed)
+}
+
+test "each connector is the best edge that could have done its job" (recipe: Recipe) {
+  network = recipe.network()
+  all = network.survivors(1.0)
+  for threshold in thresholds(network) {
+    expect network.survivors(threshold, true) == model.connected_backbone(all, threshold)
+  }
 }
 
 test "connectors restore every connection, and none is spare" (recipe: Recipe) {

@@ -12,6 +12,14 @@ test "two quiet items that keep meeting outrank a busy one that meets them as of
   expect all[1].p_value == 1.0 and all[2].p_value == 1.0
 }
 
+// Two of the ten pairs have a p-value of 1/10, which Holm and Bonferroni would both raise to 1.
+test "the default correction is Benjamini-Hochberg, over every pair of items" {
+  solos = List.filled_by(8, at => Membership { item: "eve", group: "solo {at}" })
+  all = Network.from_memberships(clubs(["chess: ann bo", "choir: cy dee"]) + solos).survivors(1.0)
+  expect routes(all) == "ann-bo cy-dee"
+  expect all.all(kept => model.is_close(kept.adjusted_p_value, 0.5))
+}
+
 test "a repeated membership counts once" {
   all = Network.from_memberships(clubs(["chess: ann bo ann", "golf: bo", "chess: bo"]))
     .survivors(1.0)
@@ -21,6 +29,15 @@ test "a repeated membership counts once" {
 test "a group may have the same name as an item" {
   network = Network.from_memberships(clubs(["ann: bo cy", "bo: ann"]))
   expect network.node_count() == 3 and routes(network.survivors(1.0)) == "bo-cy"
+}
+
+test "names that differ only in case or spacing are different items and groups" {
+  network = Network.from_memberships([
+    Membership { item: "ann", group: "golf" },
+    Membership { item: "Ann", group: "golf" },
+    Membership { item: "ann ", group: "Golf" },
+  ])
+  expect network.node_count() == 3 and routes(network.survivors(1.0)) == "Ann-ann"
 }
 
 test "with no items, or one, there are no edges" {

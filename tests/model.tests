@@ -64,6 +64,31 @@ fn choose(total: Int, picked: Int) -> Int {
   ways
 }
 
+pub fn in_rank_order(edges: [Survivor], is_directed: Bool) -> List<Survivor> {
+  edges.sorted_by(edge => {
+    ends = [edge.source, edge.target]
+    (edge.p_value, -edge.weight, if is_directed { copy ends[..] } else { ends.sorted() })
+  })
+}
+
+// Keeps the edges that pass, and then each other one whose ends are still apart, best first.
+pub fn connected_backbone(ranked: [Survivor], threshold: F64) -> List<Survivor> {
+  var piece_of = Map.of(linked_nodes(ranked).keys(), node => (node, node))
+  var kept = List<Survivor>()
+  passing = ranked.filter(edge => edge.adjusted_p_value <= threshold)
+  for edge in passing + ranked.filter(edge => edge.adjusted_p_value > threshold) {
+    (first, second) = (copy piece_of[edge.source], copy piece_of[edge.target])
+    is_connector = edge.adjusted_p_value > threshold
+    if first != second or not is_connector { kept.push(Survivor { ..edge, is_connector }) }
+    if first == second { continue }
+    for _, edit piece in piece_of {
+      if piece == second { piece = first }
+    }
+  }
+
+  kept
+}
+
 pub fn linked_nodes(edges: [Survivor]) -> Set<Text> {
   Set.of(edges.map(edge => edge.source) + edges.map(edge => edge.target))
 }

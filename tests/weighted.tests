@@ -1,4 +1,4 @@
-import backbone { Correction, InvalidEdge, Network }
+import backbone { Correction, Direction, InvalidEdge, Network }
 import random
 import ./model
 import ./samples { Node, edge, edges_from, roads, routes }
@@ -40,6 +40,54 @@ test "a repeated edge is refused" {
     flaw: :repeated,
     ..,
   }
+}
+
+test "a refusal names the edge that's at fault, wherever it is" (
+  draws: List<(Node, Node, u16)>,
+  is_directed: Bool,
+  place: u8,
+) {
+  valid = edges_from(draws, is_directed) + [edge("y", "x", 1.0)]
+  direction: Direction = if is_directed { :directed } else { :undirected }
+  at = place % valid.size
+  (source, target) = (valid[at].source, valid[at].target)
+
+  var faults: List<InvalidEdge> = [
+    InvalidEdge { edge: edge(source, target, -0.25), flaw: :bad_weight },
+    InvalidEdge { edge: edge(target, target, 0.25), flaw: :self_loop },
+  ]
+  if valid[at].weight > 0.0 {
+    faults.push(InvalidEdge { edge: edge(source, target, 0.25), flaw: :repeated })
+    if not is_directed {
+      faults.push(InvalidEdge { edge: edge(target, source, 0.25), flaw: :repeated })
+    }
+  }
+
+  for fault in faults {
+    edges = valid[..=at] + [fault.edge] + valid[at + 1..]
+    expect Network.from_edges(edges, direction: direction) fails InvalidEdge {
+      edge: fault.edge,
+      flaw: fault.flaw,
+    }
+  }
+}
+
+test "a refusal's message says what's wrong" {
+  expect InvalidEdge { edge: edge("a", "b", -1.0), flaw: :bad_weight }.text()
+    == `the edge from "a" to "b" has the weight -1, but a weight must be finite and at least 0`
+  expect InvalidEdge { edge: edge("a", "b", 1.0), flaw: :repeated }.text()
+    == `the edge from "a" to "b" joins two nodes that an earlier edge already joins`
+}
+
+test "an edge of weight 0 is no repeat and no connector" {
+  edges = [edge("a", "b", 0.0), edge("a", "b", 2.0), edge("b", "a", 0.0), edge("b", "c", 0.0)]
+  network = Network.from_edges(edges)
+  expect network.node_count() == 3 and routes(network.survivors(0.05, true)) == "a-b"
+}
+
+test "names that differ only in case or spacing are different nodes" {
+  network = Network.from_edges([edge("Ann", "ann", 2.0), edge("Ann", "ann ", 1.0)])
+  expect network.node_count() == 3 and network.edge_count() == 2
 }
 
 test "a reversed edge is a repeat, unless the network is directed" {
