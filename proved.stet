@@ -11,6 +11,17 @@ spec fn is_same_edge(a: Survivor, b: Survivor) -> Bool {
     and identical(a.adjusted_p_value, b.adjusted_p_value)
 }
 
+spec fn is_as_given(kept: Survivor, given: Edge) -> Bool {
+  kept.source == given.source
+    and kept.target == given.target
+    and identical(kept.weight, given.weight)
+}
+
+spec fn joins(edge: Survivor, first: Str, second: Str) -> Bool {
+  (edge.source == first and edge.target == second)
+    or (edge.source == second and edge.target == first)
+}
+
 pub proof fn tightening_adds_no_edge(
   network: Network,
   tight: Threshold,
@@ -36,6 +47,35 @@ pub proof fn connectors_are_marked(network: Network, threshold: Threshold, prese
   }
 }
 
+// This and the next two are why other claims can take `survivors(1.0)` for the whole network.
+pub proof fn loosest_threshold_keeps_all(network: Network, preserve: Bool) {
+  claim network.survivors(1.0, preserve).size == network.edge_count()
+}
+
+pub proof fn no_edge_is_lost(edges: [Edge], correction: Correction, direction: Direction) {
+  claim if Network.from_edges(edges, correction, direction) returns network {
+    if network.survivors(1.0) returns all {
+      every given in edges {
+        given.weight == 0.0 or any kept in all { is_as_given(kept, given) }
+      }
+    }
+  }
+}
+
+pub proof fn no_pair_is_lost(memberships: [Membership], correction: Correction) {
+  claim if Network.from_memberships(memberships, correction) returns network {
+    if network.survivors(1.0) returns all {
+      every a in memberships {
+        every b in memberships {
+          if a.group == b.group and a.item != b.item {
+            any kept in all { joins(kept, a.item, b.item) }
+          }
+        }
+      }
+    }
+  }
+}
+
 pub proof fn passing_edges_survive(network: Network, threshold: Threshold, preserve: Bool) {
   claim if network.survivors(threshold, preserve) returns survivors {
     every edge in network.survivors(1.0) {
@@ -55,11 +95,7 @@ pub proof fn weights_are_exact(
 ) {
   claim if Network.from_edges(edges, correction, direction) returns network {
     every kept in network.survivors(threshold, preserve) {
-      any given in edges {
-        kept.source == given.source
-          and kept.target == given.target
-          and identical(kept.weight, given.weight)
-      }
+      any given in edges { is_as_given(kept, given) }
     }
   }
 }
@@ -88,6 +124,51 @@ pub proof fn connectivity_is_preserved(network: Network, threshold: Threshold, o
   }
 
   backbone.forest_crosses(network, one_side)
+}
+
+pub proof fn given_edges_stay_connected(
+  edges: [Edge],
+  correction: Correction,
+  direction: Direction,
+  threshold: Threshold,
+  one_side: [Text],
+) {
+  claim if Network.from_edges(edges, correction, direction) returns network {
+    if network.survivors(threshold, preserve_connectivity: true) returns survivors {
+      every given in edges {
+        if given.weight != 0.0 and one_side.has(given.source) != one_side.has(given.target) {
+          any kept in survivors { crosses(kept, one_side) }
+        }
+      }
+    }
+  }
+
+  if Network.from_edges(edges, correction, direction) returns network {
+    backbone.forest_crosses(network, one_side)
+  }
+}
+
+pub proof fn members_stay_connected(
+  memberships: [Membership],
+  correction: Correction,
+  threshold: Threshold,
+  one_side: [Text],
+) {
+  claim if Network.from_memberships(memberships, correction) returns network {
+    if network.survivors(threshold, preserve_connectivity: true) returns survivors {
+      every a in memberships {
+        every b in memberships {
+          if a.group == b.group and one_side.has(a.item) != one_side.has(b.item) {
+            any kept in survivors { crosses(kept, one_side) }
+          }
+        }
+      }
+    }
+  }
+
+  if Network.from_memberships(memberships, correction) returns network {
+    backbone.forest_crosses(network, one_side)
+  }
 }
 
 spec fn crosses(edge: Survivor, one_side: [Text]) -> Bool {

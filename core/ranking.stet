@@ -21,6 +21,10 @@ pub fn rank(
 ) -> List<RankedLink> {
   require p_values.size == found.size
 
+  // A NaN would pass no threshold, and so its edge would silently be lost.
+  require every p_value in p_values { 0.0 <= p_value <= 1.0 }
+
+  claim every ranked in result { 0.0 <= ranked.adjusted_p_value <= 1.0 }
   claim result.size == found.size and forest_spans(result)
   claim every ranked in result {
     any link in found { identical(ranked.link, link) }
