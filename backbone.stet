@@ -46,6 +46,7 @@ pub type Network {
 }
   claim every ranked in @ranked { max(ranked.link.source, ranked.link.target) < @nodes.count() }
   claim every ranked in @ranked { 0.0 <= ranked.adjusted_p_value <= 1.0 }
+  claim ranking.is_in_order(@ranked)
   claim ranking.forest_spans(@ranked)
 
 // Scores weighted edges with the disparity filter.

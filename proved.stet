@@ -86,6 +86,17 @@ pub proof fn passing_edges_survive(network: Network, threshold: Threshold, prese
   }
 }
 
+pub proof fn most_surprising_come_first(network: Network, threshold: Threshold, preserve: Bool) {
+  claim if network.survivors(threshold, preserve) returns kept {
+    every later in 0..kept.size {
+      every earlier in 0..later {
+        kept[earlier].p_value <= kept[later].p_value
+          and kept[earlier].adjusted_p_value <= kept[later].adjusted_p_value
+      }
+    }
+  }
+}
+
 pub proof fn weights_are_exact(
   edges: [Edge],
   correction: Correction,

@@ -21,9 +21,9 @@ pub data Family {
 // Given p-values in ascending order, returns the tightest threshold that each one passes.
 pub fn adjust(p_values: [F64], family: Family, correction: Correction) -> List<F64> {
   require p_values.size <= family.candidates
-  proved require are_probabilities(p_values)
+  proved require are_probabilities(p_values) and is_ascending(p_values)
 
-  claim result.size == p_values.size and are_probabilities(result)
+  claim result.size == p_values.size and are_probabilities(result) and is_ascending(result)
 
   var adjusted =
     List.filled_by(p_values.size, at => min(p_values[at] * penalty(at, family, correction), 1.0))
@@ -51,7 +51,7 @@ fn penalty(rank: Size, family: Family, correction: Correction) -> F64 {
 fn lower_to_later_minimum(edit values: [F64]) {
   proved require are_probabilities(values)
 
-  claim are_probabilities(values)
+  claim are_probabilities(values) and is_ascending(values)
 
   for at in reverse 1..values.size { values[at - 1] = min(values[at - 1], values[at]) }
 }
@@ -60,11 +60,17 @@ fn lower_to_later_minimum(edit values: [F64]) {
 fn raise_to_earlier_maximum(edit values: [F64]) {
   proved require are_probabilities(values)
 
-  claim are_probabilities(values)
+  claim are_probabilities(values) and is_ascending(values)
 
   for at in 1..values.size { values[at] = max(values[at - 1], values[at]) }
 }
 
 pub spec fn are_probabilities(values: [F64]) -> Bool {
   every value in values { 0.0 <= value <= 1.0 }
+}
+
+pub spec fn is_ascending(values: [F64]) -> Bool {
+  every later in 0..values.size {
+    every earlier in 0..later { values[earlier] <= values[later] }
+  }
 }

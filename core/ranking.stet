@@ -25,7 +25,7 @@ pub fn rank(
   require every p_value in p_values { 0.0 <= p_value <= 1.0 }
 
   claim every ranked in result { 0.0 <= ranked.adjusted_p_value <= 1.0 }
-  claim result.size == found.size and forest_spans(result)
+  claim result.size == found.size and is_in_order(result) and forest_spans(result)
   claim every ranked in result {
     any link in found { identical(ranked.link, link) }
   }
@@ -53,6 +53,16 @@ pub fn RankedLink.is_protected(self, preserve_connectivity: Bool) -> Bool {
 
 pub fn RankedLink.is_kept(self, threshold: F64, preserve_connectivity: Bool) -> Bool {
   @passes(threshold) or @is_protected(preserve_connectivity)
+}
+
+// Whether the most surprising links come first, so that those which pass are always the top ranks.
+pub spec fn is_in_order(all: [RankedLink]) -> Bool {
+  every later in 0..all.size {
+    every earlier in 0..later {
+      all[earlier].p_value <= all[later].p_value
+        and all[earlier].adjusted_p_value <= all[later].adjusted_p_value
+    }
+  }
 }
 
 // However the nodes are split in two, if any link crosses the split then one in the forest does.
