@@ -3,14 +3,18 @@
 
 pub module
 
+part proofs/by_name
+
 import ./core/corrections { Family }
 import ./core/curve
 import ./core/disparity
 import ./core/forest { Split }
-import ./core/links
+import ./core/links { Link, NodeId }
 import ./core/names { Names }
+import ./core/pieces
 import ./core/ranking { RankedLink, rank }
 import ./core/roster { Roster }
+import ./core/spanning
 import ./core/weighted
 
 pub type Correction = corrections.Correction
@@ -47,7 +51,7 @@ pub type Network {
   claim every ranked in @ranked { max(ranked.link.source, ranked.link.target) < @nodes.count() }
   claim every ranked in @ranked { 0.0 <= ranked.adjusted_p_value <= 1.0 }
   claim ranking.is_in_order(@ranked)
-  claim ranking.forest_spans(@ranked)
+  claim ranking.forest_spans(@ranked) and ranking.forest_is_greedy(@ranked)
 
 // Scores weighted edges with the disparity filter.
 export fn Network.from_edges(
@@ -154,20 +158,4 @@ fn Network.survivor(self, ranked: RankedLink, threshold: Threshold) -> Survivor 
 // two, and for every threshold between them at which more edges pass.
 export fn Network.curve(self, preserve_connectivity: Bool = false) -> List<CurvePoint> {
   curve.sweep(@ranked, @nodes.count(), preserve_connectivity)
-}
-
-// Restates the claim that the forest spans the network, for a split that's given by names.
-internal proof fn forest_crosses(network: Network, one_side: [Text]) {
-  claim if any ranked in network.ranked { network.crosses(ranked, one_side) } {
-    any ranked in network.ranked { ranked.is_in_forest and network.crosses(ranked, one_side) }
-  }
-
-  split = Split { one_side: network.nodes.ids_of(one_side) }
-  prove every ranked in network.ranked {
-    split.is_crossed_by(ranked.link) == network.crosses(ranked, one_side)
-  }
-}
-
-spec fn Network.crosses(self, ranked: RankedLink, one_side: [Text]) -> Bool {
-  @nodes.is_one_of(ranked.link.source, one_side) != @nodes.is_one_of(ranked.link.target, one_side)
 }

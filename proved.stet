@@ -185,3 +185,40 @@ pub proof fn members_stay_connected(
 spec fn crosses(edge: Survivor, one_side: [Text]) -> Bool {
   one_side.has(edge.source) != one_side.has(edge.target)
 }
+
+// Take any of the network's edges that would also join up those that pass. There are at least as
+// many of them as there are connectors.
+pub proof fn connectors_are_fewest(network: Network, threshold: Threshold, rival: [Survivor]) {
+  require network.survivors(threshold) returns _, network.survivors(1.0) returns _
+
+  spec passing = network.survivors(threshold)
+  spec all = network.survivors(1.0)
+
+  require every edge in rival {
+    any other in all { is_same_edge(edge, other) }
+  }
+
+  require every edge in all {
+    backbone.are_connected(passing + rival, edge.source, edge.target)
+  }
+
+  claim network.survivors(threshold, true).count(kept => kept.is_connector) <= rival.size
+
+  backbone.fewest_connectors(network, threshold, passing, all, rival)
+}
+
+// An edge is a connector only if all the edges that rank above it couldn't have done its job.
+pub proof fn connectors_are_most_surprising(network: Network, threshold: Threshold) {
+  claim if network.survivors(1.0) returns all {
+    every kept in network.survivors(threshold, preserve_connectivity: true) {
+      if kept.is_connector {
+        any at, edge in all {
+          is_same_edge(kept, edge)
+            and not backbone.are_connected(all[..at], edge.source, edge.target)
+        }
+      }
+    }
+  }
+
+  if network.survivors(1.0) returns all { backbone.forest_is_greedy(network, all) }
+}

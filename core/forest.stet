@@ -1,10 +1,15 @@
 import graph { UnionFind }
 import ./links { Link, NodeId }
+import ./pieces
 
 // Says of each link whether it joins two nodes that the links before it leave apart. Those links
 // form a spanning forest, as in Kruskal's algorithm. Direction is ignored.
 pub fn mark(links: [Link]) -> List<Bool> {
   claim result.size == links.size
+  claim every at, is_marked in result {
+    is_marked == not pieces.connect_ends_of(links[..at], links[at])
+  }
+
   claim every split: Split {
     if no_mark_crosses(links, result, split) {
       every link in links { not split.is_crossed_by(link) }
@@ -14,6 +19,13 @@ pub fn mark(links: [Link]) -> List<Bool> {
   var components = UnionFind.new(), marks = List<Bool>()
   for at, link in links {
     invariant marks.size == at
+    invariant every node: NodeId {
+      components.smallest_in_set(node) == pieces.leader(links[..at], node)
+    }
+
+    invariant every done, is_marked in marks {
+      is_marked == not pieces.connect_ends_of(links[..done], links[done])
+    }
 
     invariant every split: Split {
       if no_mark_crosses(links, marks, split) {

@@ -33,3 +33,9 @@ pub spec fn Names.ids_of(self, names: [Text]) -> [Int] {
   prove every id in 0..@sorted.size { all[id] == id and all.has(id) }
   all.filter(id => @is_one_of(id, names))
 }
+
+pub spec fn Names.names_of(self, ids: [Int]) -> [Text] {
+  claim every id in 0..@sorted.size { @is_one_of(id, result) == ids.has(id) }
+
+  @sorted.keys().filter(name => @sorted.position(name) is some(id) and ids.has(id))
+}

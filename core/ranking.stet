@@ -2,6 +2,7 @@
 import ./corrections { Correction, Family }
 import ./forest { Split }
 import ./links { Link }
+import ./pieces
 
 pub data RankedLink {
   link: Link,
@@ -26,6 +27,7 @@ pub fn rank(
 
   claim every ranked in result { 0.0 <= ranked.adjusted_p_value <= 1.0 }
   claim result.size == found.size and is_in_order(result) and forest_spans(result)
+  claim forest_is_greedy(result)
   claim every ranked in result {
     any link in found { identical(ranked.link, link) }
   }
@@ -71,5 +73,14 @@ pub spec fn forest_spans(all: [RankedLink]) -> Bool {
     if any ranked in all { split.is_crossed_by(ranked.link) } {
       any ranked in all { ranked.is_in_forest and split.is_crossed_by(ranked.link) }
     }
+  }
+}
+
+pub spec fn links_of(all: [RankedLink]) -> [Link] { all.map(ranked => ranked.link) }
+
+// Whether the forest has just the links whose ends are left apart by those ranked above them.
+pub spec fn forest_is_greedy(all: [RankedLink]) -> Bool {
+  every at, ranked in all {
+    ranked.is_in_forest == not pieces.connect_ends_of(links_of(all)[..at], ranked.link)
   }
 }

@@ -1,0 +1,128 @@
+// Restates what's proved about numbered links in terms of survivors and their nodes' names.
+part of backbone
+
+internal spec data Side { names: List<Text> }
+
+// However the nodes are split in two, if that parts these two then one of the edges crosses it.
+internal spec fn are_connected(edges: [Survivor], first: Str, second: Str) -> Bool {
+  every side: Side {
+    if every edge in edges { side.names.has(edge.source) == side.names.has(edge.target) } {
+      side.names.has(first) == side.names.has(second)
+    }
+  }
+}
+
+// Whether these are the same edges in the same order, by name and by number.
+spec fn Network.spells(self, edges: [Survivor], numbered: [Link]) -> Bool {
+  edges.size == numbered.size
+    and pieces.are_within(numbered, @nodes.count())
+    and every at, edge in edges {
+      edge.source == @nodes.name(numbered[at].source)
+        and edge.target == @nodes.name(numbered[at].target)
+    }
+}
+
+proof fn connected_by_name(
+  network: Network,
+  edges: [Survivor],
+  numbered: [Link],
+  first: NodeId,
+  second: NodeId,
+) {
+  spec nodes = network.nodes
+
+  require network.spells(edges, numbered), first < nodes.count(), second < nodes.count()
+
+  claim are_connected(edges, nodes.name(first), nodes.name(second))
+    == (pieces.leader(numbered, first) == pieces.leader(numbered, second))
+
+  if pieces.leader(numbered, first) == pieces.leader(numbered, second) {
+    prove every side: Side {
+      if every edge in edges { side.names.has(edge.source) == side.names.has(edge.target) } {
+        side.names.has(nodes.name(first)) == side.names.has(nodes.name(second))
+      }
+    } by {
+      pieces.uncrossed_split_keeps_pieces(numbered, nodes.ids_of(side.names), first)
+      pieces.uncrossed_split_keeps_pieces(numbered, nodes.ids_of(side.names), second)
+    }
+  } else {
+    // No edge leaves the first one's piece.
+    piece = pieces.piece_of(numbered, first, nodes.count())
+    side = Side { names: nodes.names_of(piece) }
+    pieces.links_connect_their_ends(numbered)
+    prove every at, edge in edges { side.names.has(edge.source) == side.names.has(edge.target) }
+    prove side.names.has(nodes.name(first)) and not side.names.has(nodes.name(second))
+  }
+}
+
+internal proof fn fewest_connectors(
+  network: Network,
+  threshold: Threshold,
+  passing: [Survivor],
+  all: [Survivor],
+  rival: [Survivor],
+) {
+  require network.survivors(threshold) returns _, identical(network.survivors(threshold), passing)
+  require network.survivors(1.0) returns _, identical(network.survivors(1.0), all)
+  require every edge in rival {
+    any other in all { edge.source == other.source and edge.target == other.target }
+  }
+
+  require every edge in all { are_connected(passing + rival, edge.source, edge.target) }
+
+  claim network.survivors(threshold, true).count(edge => edge.is_connector) <= rival.size
+
+  nodes = network.nodes
+  rival_links = rival.map(edge => Link {
+    source: nodes.find(edge.source) else 0,
+    target: nodes.find(edge.target) else 0,
+    weight: edge.weight,
+  })
+
+  passing_links = ranking.links_of(network.ranked.filter(ranked => ranked.passes(threshold)))
+  prove network.spells(all, ranking.links_of(network.ranked))
+  prove network.spells(rival, rival_links)
+  prove network.spells(passing, passing_links)
+  prove network.spells(passing + rival, passing_links + rival_links)
+  prove every link in ranking.links_of(network.ranked) {
+    pieces.connect_ends_of(passing_links + rival_links, link)
+  } by {
+    connected_by_name(
+      network,
+      passing + rival,
+      passing_links + rival_links,
+      link.source,
+      link.target,
+    )
+  }
+
+  spanning.no_rival_is_smaller(network.ranked, threshold, rival_links, nodes.count())
+}
+
+internal proof fn forest_is_greedy(network: Network, all: [Survivor]) {
+  require network.survivors(1.0) returns _, identical(network.survivors(1.0), all)
+
+  claim all.size == network.ranked.size
+  claim every at, edge in all {
+    network.ranked[at].is_in_forest == not are_connected(all[..at], edge.source, edge.target)
+  } by {
+    numbered = ranking.links_of(network.ranked)
+    connected_by_name(network, all[..at], numbered[..at], numbered[at].source, numbered[at].target)
+  }
+}
+
+// Restates the claim that the forest spans the network, for a split that's given by names.
+internal proof fn forest_crosses(network: Network, one_side: [Text]) {
+  claim if any ranked in network.ranked { network.crosses(ranked, one_side) } {
+    any ranked in network.ranked { ranked.is_in_forest and network.crosses(ranked, one_side) }
+  }
+
+  split = Split { one_side: network.nodes.ids_of(one_side) }
+  prove every ranked in network.ranked {
+    split.is_crossed_by(ranked.link) == network.crosses(ranked, one_side)
+  }
+}
+
+spec fn Network.crosses(self, ranked: RankedLink, one_side: [Text]) -> Bool {
+  @nodes.is_one_of(ranked.link.source, one_side) != @nodes.is_one_of(ranked.link.target, one_side)
+}
