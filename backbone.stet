@@ -9,13 +9,17 @@ import ./core/corrections { Family }
 import ./core/curve
 import ./core/disparity
 import ./core/forest { Split }
-import ./core/links { Link, NodeId }
+import ./core/links { NodeId }
 import ./core/names { Names }
 import ./core/pieces
-import ./core/ranking { RankedLink, rank }
+import ./core/ranking { rank }
 import ./core/roster { Roster }
 import ./core/spanning
 import ./core/weighted
+
+pub type Link = links.Link
+
+pub type RankedLink = ranking.RankedLink
 
 pub type Correction = corrections.Correction
 pub type CurvePoint = curve.CurvePoint

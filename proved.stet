@@ -222,3 +222,36 @@ pub proof fn connectors_are_most_surprising(network: Network, threshold: Thresho
 
   if network.survivors(1.0) returns all { backbone.forest_is_greedy(network, all) }
 }
+
+// The curve runs from 0 up to 1, and has a point between them only where more edges pass.
+pub proof fn curve_covers_every_threshold(network: Network, preserve: Bool) {
+  claim if network.curve(preserve) returns curve {
+    curve.first()?.threshold == 0.0
+      and curve.last()?.threshold == 1.0
+      and every at in 1..curve.size { curve[at - 1].threshold < curve[at].threshold }
+  }
+
+  claim if network.curve(preserve) returns curve and network.survivors(1.0) returns all {
+    every at in 1..curve.size - 1 {
+      any edge in all { edge.adjusted_p_value == curve[at].threshold }
+    }
+  }
+}
+
+// Whatever the threshold, the last point that isn't above it counts what really survives.
+pub proof fn curve_counts_the_survivors(network: Network, threshold: Threshold, preserve: Bool) {
+  require network.curve(preserve) returns _, network.survivors(threshold, preserve) returns _
+
+  spec curve = network.curve(preserve)
+  spec kept = network.survivors(threshold, preserve)
+
+  claim curve.find_last_where(point => point.threshold <= threshold) is some(at)
+    and curve[at].edges == kept.size
+    and curve[at].connectors == kept.count(edge => edge.is_connector)
+    and curve[at].nodes == network.linked_count(kept)
+    and curve[at].components == network.piece_count(kept)
+
+  if curve.find_last_where(point => point.threshold <= threshold) is some(at) {
+    backbone.point_describes_survivors(network, curve[at], threshold, preserve, kept)
+  }
+}

@@ -1,5 +1,5 @@
 // Works out how much of a network remains at every threshold, in one sweep down the ranks.
-import ./ranking { RankedLink }
+import ./ranking { RankedLink, is_in_order }
 
 // What survives at a threshold, and at looser ones until the next point's.
 pub data CurvePoint {
@@ -25,6 +25,7 @@ type Remains {
   exponent: Int,
   scaled_weight: F64 = 0.0,
 }
+  claim @nodes == @is_linked.count(is_linked => is_linked)
 
 fn Remains.new(all: [RankedLink], node_count: Size) -> Remains {
   var heaviest = 0.0
@@ -37,6 +38,12 @@ fn Remains.new(all: [RankedLink], node_count: Size) -> Remains {
 }
 
 fn Remains.keep(edit self, ranked: RankedLink) {
+  claim @edges == old @edges + 1 and @components == old @components - Int(ranked.is_in_forest)
+  claim @is_linked.size == old @is_linked.size
+  claim every node, is_linked in @is_linked {
+    is_linked == ((old @is_linked)[node] or ranked.touches(node))
+  }
+
   @edges += 1
   @scaled_weight += ranked.link.weight.ldexp(-@exponent)
   if ranked.is_in_forest { @components -= 1 }
@@ -60,14 +67,30 @@ fn Remains.point(self, threshold: F64, passed: Int) -> CurvePoint {
 
 // Returns points at 0, at 1 and at each adjusted p-value, in ascending order.
 pub fn sweep(all: [RankedLink], node_count: Size, preserve_connectivity: Bool) -> List<CurvePoint> {
+  proved require is_in_order(all) and every ranked in all { 0.0 <= ranked.adjusted_p_value <= 1.0 }
+
+  claim every point in result { point.describes(all, node_count, preserve_connectivity) }
+  claim result.size >= 2 and result[0].threshold == 0.0 and result[result.size - 1].threshold == 1.0
+  claim steps_through(result, all)
+
   var remains = Remains.new(all, node_count)
-  for ranked in all {
+  for at, ranked in all {
+    invariant remains.holds(all[..at], 0, node_count, preserve_connectivity)
+
     if ranked.is_protected(preserve_connectivity) { remains.keep(ranked) }
   }
 
   var points = List<CurvePoint>(), threshold = 0.0
   for passed, ranked in all {
+    invariant remains.holds(all, passed, node_count, preserve_connectivity)
+    invariant 0.0 <= threshold <= 1.0 and every done in all[..passed] { done.passes(threshold) }
+    invariant every point in points { point.describes(all, node_count, preserve_connectivity) }
+    invariant if points.is_empty() { threshold == 0.0 } else { points[0].threshold == 0.0 }
+    invariant steps_through(points, all)
+    invariant if points.last() is some(last) { is_step(last.threshold, threshold, all) }
+
     if not ranked.passes(threshold) {
+      proof point_is_right(remains, all, passed, threshold, node_count, preserve_connectivity)
       points.push(remains.point(threshold, passed))
       threshold = ranked.adjusted_p_value
     }
@@ -75,6 +98,8 @@ pub fn sweep(all: [RankedLink], node_count: Size, preserve_connectivity: Bool) -
     if not ranked.is_protected(preserve_connectivity) { remains.keep(ranked) }
   }
 
+  proof point_is_right(remains, all, all.size, threshold, node_count, preserve_connectivity)
+  proof point_is_right(remains, all, all.size, 1.0, node_count, preserve_connectivity)
   points.push(remains.point(threshold, all.size))
   if threshold < 1.0 { points.push(remains.point(1.0, all.size)) }
   for edit point in points {
@@ -86,4 +111,77 @@ pub fn sweep(all: [RankedLink], node_count: Size, preserve_connectivity: Bool) -
   }
 
   points
+}
+
+// The rest of this file is only for proofs.
+
+// Whether the point's counts are those of the links that are kept at its threshold.
+pub spec fn CurvePoint.describes(
+  self,
+  all: [RankedLink],
+  node_count: Size,
+  preserve: Bool,
+) -> Bool {
+  @edges == all.count(ranked => ranked.is_kept(@threshold, preserve))
+    and @connectors == @edges - all.count(ranked => ranked.passes(@threshold))
+    and @components
+      == node_count
+        - all.count(ranked => ranked.is_kept(@threshold, preserve) and ranked.is_in_forest)
+    and @nodes
+      == range_list(0, node_count).count(node => keeps_node(all, node, @threshold, preserve))
+}
+
+pub spec fn keeps_node(all: [RankedLink], node: Int, threshold: F64, preserve: Bool) -> Bool {
+  any ranked in all { ranked.is_kept(threshold, preserve) and ranked.touches(node) }
+}
+
+pub spec fn steps_through(points: [CurvePoint], all: [RankedLink]) -> Bool {
+  every at in 1..points.size { is_step(points[at - 1].threshold, points[at].threshold, all) }
+}
+
+// Whether `to` is the next threshold at which more links pass, or is 1 if there's none.
+pub spec fn is_step(from: F64, to: F64, all: [RankedLink]) -> Bool {
+  from < to
+    and (every ranked in all { not (from < ranked.adjusted_p_value < to) })
+    and (to == 1.0 or any ranked in all { ranked.adjusted_p_value == to })
+}
+
+// Whether these are the totals of the top ranks and of the protected links.
+spec fn Remains.holds(self, all: [RankedLink], top: Int, node_count: Size, preserve: Bool) -> Bool {
+  if not (0 <= top <= all.size) { return false }
+  added = all[..top].count(ranked => not ranked.is_protected(preserve))
+  joining = all[..top].count(ranked => not ranked.is_protected(preserve) and ranked.is_in_forest)
+  protected = all.count(ranked => ranked.is_protected(preserve))
+  @edges == protected + added
+    and @components == node_count - protected - joining
+    and @is_linked.size == node_count
+    and every node, is_linked in @is_linked {
+      is_linked == any at, ranked in all {
+        (at < top or ranked.is_protected(preserve)) and ranked.touches(node)
+      }
+    }
+}
+
+proof fn point_is_right(
+  remains: Remains,
+  all: [RankedLink],
+  top: Int,
+  threshold: F64,
+  node_count: Size,
+  preserve: Bool,
+) {
+  require remains.holds(all, top, node_count, preserve)
+  require every at, ranked in all { ranked.passes(threshold) == (at < top) }
+
+  claim top == all.count(ranked => ranked.passes(threshold))
+  claim remains.edges == all.count(ranked => ranked.is_kept(threshold, preserve))
+  claim remains.components
+    == node_count - all.count(ranked => ranked.is_kept(threshold, preserve) and ranked.is_in_forest)
+  claim remains.nodes
+    == range_list(0, node_count).count(node => keeps_node(all, node, threshold, preserve))
+
+  prove identical(all, all[..top] + all[top..])
+  prove every node, is_linked in remains.is_linked {
+    is_linked == keeps_node(all, node, threshold, preserve)
+  }
 }

@@ -39,3 +39,5 @@ pub spec fn Names.names_of(self, ids: [Int]) -> [Text] {
 
   @sorted.keys().filter(name => @sorted.position(name) is some(id) and ids.has(id))
 }
+
+pub spec fn Names.all(self) -> [Text] { @sorted.keys() }

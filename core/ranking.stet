@@ -57,6 +57,10 @@ pub fn RankedLink.is_kept(self, threshold: F64, preserve_connectivity: Bool) -> 
   @passes(threshold) or @is_protected(preserve_connectivity)
 }
 
+pub spec fn RankedLink.touches(self, node: Int) -> Bool {
+  @link.source == node or @link.target == node
+}
+
 // Whether the most surprising links come first, so that those which pass are always the top ranks.
 pub spec fn is_in_order(all: [RankedLink]) -> Bool {
   every later in 0..all.size {

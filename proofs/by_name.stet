@@ -126,3 +126,66 @@ internal proof fn forest_crosses(network: Network, one_side: [Text]) {
 spec fn Network.crosses(self, ranked: RankedLink, one_side: [Text]) -> Bool {
   @nodes.is_one_of(ranked.link.source, one_side) != @nodes.is_one_of(ranked.link.target, one_side)
 }
+
+// The number of the network's nodes that these edges reach.
+internal spec fn Network.linked_count(self, edges: [Survivor]) -> Int {
+  @nodes.all().count(name => any edge in edges { edge.source == name or edge.target == name })
+}
+
+// The number of pieces that these edges leave. Each is counted at the first of its nodes.
+internal spec fn Network.piece_count(self, edges: [Survivor]) -> Int {
+  range_list(0, @nodes.count()).count(at => is_first_of_piece(@nodes.all(), at, edges))
+}
+
+spec fn is_first_of_piece(all: [Text], at: Int, edges: [Survivor]) -> Bool {
+  0 <= at < all.size and every earlier in all[..at] { not are_connected(edges, earlier, all[at]) }
+}
+
+proof fn pieces_by_name(network: Network, edges: [Survivor], numbered: [Link]) {
+  require network.spells(edges, numbered)
+
+  spec nodes = network.nodes
+
+  claim network.piece_count(edges) == pieces.count(numbered, nodes.count())
+
+  prove every at in 0..nodes.count() {
+    is_first_of_piece(nodes.all(), at, edges) == (pieces.leader(numbered, at) == at)
+  } by {
+    prove every earlier in 0..at {
+      are_connected(edges, nodes.all()[earlier], nodes.all()[at])
+        == (pieces.leader(numbered, earlier) == pieces.leader(numbered, at))
+    } by {
+      connected_by_name(network, edges, numbered, u32(earlier), u32(at))
+    }
+
+    pieces.leader_leads_itself(numbered, at)
+  }
+}
+
+// A point holds from its own threshold until more edges pass.
+internal proof fn point_describes_survivors(
+  network: Network,
+  point: CurvePoint,
+  threshold: Threshold,
+  preserve: Bool,
+  kept: [Survivor],
+) {
+  require network.survivors(threshold, preserve) returns _
+  require identical(network.survivors(threshold, preserve), kept)
+  require point.describes(network.ranked, network.nodes.count(), preserve)
+  require every ranked in network.ranked {
+    ranked.passes(threshold) == ranked.passes(point.threshold)
+  }
+
+  claim point.edges == kept.size and point.connectors == kept.count(edge => edge.is_connector)
+  claim point.nodes == network.linked_count(kept) and point.components == network.piece_count(kept)
+
+  numbered = ranking.links_of(network.ranked.filter(ranked => ranked.is_kept(threshold, preserve)))
+  prove network.spells(kept, numbered)
+  pieces_by_name(network, kept, numbered)
+  spanning.count_kept_pieces(network.ranked, threshold, preserve, network.nodes.count())
+  prove every at, name in network.nodes.all() {
+    curve.keeps_node(network.ranked, at, point.threshold, preserve)
+      == any edge in kept { edge.source == name or edge.target == name }
+  }
+}
