@@ -81,6 +81,10 @@ export fn Network.from_edges(
     result.edge_count() == edges.count(edge => edge.weight != 0.0)
   }
 
+  // Just the invalid lists are refused, and a refusal names an edge that's at fault.
+  claim succeeds == weighted.are_valid(edges, direction)
+  claim if fails InvalidEdge(refusal) { refusal.is_true_of(edges, direction) }
+
   nodes = weighted.node_names(edges)
   var found = weighted.to_links(edges, nodes, direction)
   links.sort_heaviest_first(edit found)

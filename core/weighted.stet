@@ -55,9 +55,14 @@ pub fn to_links(edges: [Edge], nodes: Names, direction: Direction) -> List<Link>
   }
 
   claim if succeeds { result.size == edges.count(edge => edge.weight != 0.0) }
+  claim if fails InvalidEdge(refusal) { refusal.is_true_of(edges, direction) }
+  claim if succeeds { are_valid(edges, direction) }
 
   var found = List<Link>()
-  for edge in edges {
+  for at, edge in edges {
+    invariant every given in edges[..at] { has_good_weight(given) and not is_loop(given) }
+    invariant mirrors(found, with_weight(edges[..at]), nodes)
+
     if not edge.weight.is_finite() or edge.weight < 0.0 {
       fail InvalidEdge { edge, flaw: :bad_weight }
     }
@@ -73,8 +78,8 @@ pub fn to_links(edges: [Edge], nodes: Names, direction: Direction) -> List<Link>
     })
   }
 
-  found.sort_by_int(link => ends(link, direction).1)
-  found.sort_by_int(link => ends(link, direction).0)
+  proof count_copies_by_name(found, edges, nodes, direction)
+  sort_by_ends(edit found, direction)
   if first_repeat(found, direction) is some(link) {
     // Adding the two up would invent a weight, and keeping both would inflate their nodes' degrees.
     edge = Edge {
@@ -97,10 +102,92 @@ fn ends(link: Link, direction: Direction) -> (NodeId, NodeId) {
   }
 }
 
+fn sort_by_ends(edit found: [Link], direction: Direction) {
+  claim is_permutation(found, old found) and is_sorted_by_ends(found, direction)
+  claim every link: Link {
+    copies(link, found, direction) == copies(link, old found, direction)
+  }
+
+  found.sort_by_int(link => ends(link, direction).1)
+  found.sort_by_int(link => ends(link, direction).0)
+}
+
 fn first_repeat(sorted: [Link], direction: Direction) -> Link? {
+  proved require is_sorted_by_ends(sorted, direction)
+
+  claim if result is some(repeat) {
+    copies(repeat, sorted, direction) > 1 and any link in sorted { identical(link, repeat) }
+  } else {
+    every link in sorted { copies(link, sorted, direction) == 1 }
+  }
+
   for at in 1..sorted.size {
     if ends(sorted[at - 1], direction) == ends(sorted[at], direction) { return sorted[at] }
   }
 
   none
+}
+
+// The rest of this file is only for proofs.
+
+pub spec fn are_valid(edges: [Edge], direction: Direction) -> Bool {
+  every edge in edges {
+    has_good_weight(edge) and not is_loop(edge) and not is_repeated(edge, edges, direction)
+  }
+}
+
+// Whether the edge is one of those that were given, and really has the flaw.
+pub spec fn InvalidEdge.is_true_of(self, edges: [Edge], direction: Direction) -> Bool {
+  has_flaw = match @flaw {
+    :bad_weight => not has_good_weight(@edge)
+    :self_loop => is_loop(@edge)
+    :repeated => is_repeated(@edge, edges, direction)
+  }
+
+  has_flaw and any edge in edges { identical(edge, @edge) }
+}
+
+spec fn has_good_weight(edge: Edge) -> Bool { 0.0 <= edge.weight <= F64.max_value() }
+
+spec fn is_loop(edge: Edge) -> Bool { edge.weight != 0.0 and edge.source == edge.target }
+
+spec fn is_repeated(edge: Edge, edges: [Edge], direction: Direction) -> Bool {
+  edge.weight != 0.0
+    and with_weight(edges).count(other => have_same_ends(edge, other, direction)) > 1
+}
+
+spec fn with_weight(edges: [Edge]) -> [Edge] { edges.filter(edge => edge.weight != 0.0) }
+
+spec fn have_same_ends(a: Edge, b: Edge, direction: Direction) -> Bool {
+  (a.source == b.source and a.target == b.target)
+    or (direction is :undirected and a.source == b.target and a.target == b.source)
+}
+
+spec fn mirrors(found: [Link], edges: [Edge], nodes: Names) -> Bool {
+  found.size == edges.size and every at, link in found { stands_for(link, edges[at], nodes) }
+}
+
+spec fn copies(link: Link, found: [Link], direction: Direction) -> Int {
+  found.count(other => ends(other, direction) == ends(link, direction))
+}
+
+spec fn is_sorted_by_ends(found: [Link], direction: Direction) -> Bool {
+  every later in 0..found.size {
+    every earlier in 0..later {
+      ends(found[earlier], direction) <= ends(found[later], direction)
+    }
+  }
+}
+
+proof fn count_copies_by_name(found: [Link], edges: [Edge], nodes: Names, direction: Direction) {
+  require mirrors(found, with_weight(edges), nodes)
+
+  claim every at, edge in with_weight(edges) {
+    is_repeated(edge, edges, direction) == (copies(found[at], found, direction) > 1)
+  } by {
+    prove every other, link in found {
+      have_same_ends(edge, with_weight(edges)[other], direction)
+        == (ends(link, direction) == ends(found[at], direction))
+    }
+  }
 }
