@@ -81,6 +81,12 @@ export fn Network.from_edges(
     result.edge_count() == edges.count(edge => edge.weight != 0.0)
   }
 
+  claim if succeeds {
+    every name: Text {
+      result.nodes.all().has(name) == weighted.is_an_end(name, edges)
+    }
+  }
+
   // Just the invalid lists are refused, and a refusal names an edge that's at fault.
   claim succeeds == weighted.are_valid(edges, direction)
   claim if fails InvalidEdge(refusal) { refusal.is_true_of(edges, direction) }
@@ -104,6 +110,10 @@ export fn Network.from_memberships(
     roster.has_exact_count(ranked.link, result.nodes, memberships)
   }
 
+  claim every name: Text {
+    result.nodes.all().has(name) == roster.is_an_item(name, memberships)
+  }
+
   // No pair that shares a group is missed.
   claim every a in memberships {
     every b in memberships {
@@ -125,7 +135,11 @@ export fn Network.from_memberships(
   Network { nodes: members.items, ranked: rank(found, p_values, family, correction) }
 }
 
-export fn Network.node_count(self) -> Int { @nodes.count() }
+export fn Network.node_count(self) -> Int {
+  claim result == @nodes.all().size
+
+  @nodes.count()
+}
 
 export fn Network.edge_count(self) -> Int { @ranked.size }
 

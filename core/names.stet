@@ -4,6 +4,8 @@ import ./links { NodeId }
 pub type Names { sorted: Set<Text> }
 
 pub fn Names.new(take names: Set<Text>) -> Names {
+  claim every name: Text { result.all().has(name) == (old names).has(name) }
+
   var list = names.into_list()
   list.sort()
   Names { sorted: Set.of(list) }

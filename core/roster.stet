@@ -18,6 +18,13 @@ pub type Roster {
 
 pub fn Roster.new(memberships: [Membership]) -> Roster {
   claim result.holds(memberships)
+  claim every name: Text {
+    result.items.all().has(name) == is_an_item(name, memberships)
+  }
+
+  claim every name: Text {
+    result.groups.all().has(name) == any given in memberships { given.group == name }
+  }
 
   var item_names = Set<Text>(), group_names = Set<Text>()
   for membership in memberships {
@@ -74,6 +81,10 @@ pub fn Roster.p_value(self, link: Link) -> F64 {
 }
 
 // The rest of this file is only for proofs.
+
+pub spec fn is_an_item(name: Str, memberships: [Membership]) -> Bool {
+  any given in memberships { given.item == name }
+}
 
 pub spec fn belongs(memberships: [Membership], item: Str, group: Str) -> Bool {
   any given in memberships { given.item == item and given.group == group }

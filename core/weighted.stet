@@ -23,6 +23,8 @@ pub InvalidEdge is Shown {
 }
 
 pub fn node_names(edges: [Edge]) -> Names {
+  claim every name: Text { result.all().has(name) == is_an_end(name, edges) }
+
   var seen = Set<Text>()
   for edge in edges {
     seen.add(edge.source)
@@ -129,6 +131,10 @@ fn first_repeat(sorted: [Link], direction: Direction) -> Link? {
 }
 
 // The rest of this file is only for proofs.
+
+pub spec fn is_an_end(name: Str, edges: [Edge]) -> Bool {
+  any edge in edges { edge.source == name or edge.target == name }
+}
 
 pub spec fn are_valid(edges: [Edge], direction: Direction) -> Bool {
   every edge in edges {
