@@ -23,10 +23,6 @@ pub fn mark(links: [Link]) -> List<Bool> {
       components.smallest_in_set(node) == pieces.leader(links[..at], node)
     }
 
-    invariant every done, is_marked in marks {
-      is_marked == not pieces.connect_ends_of(links[..done], links[done])
-    }
-
     invariant every split: Split {
       if no_mark_crosses(links, marks, split) {
         every node: NodeId {

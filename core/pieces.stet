@@ -89,6 +89,7 @@ pub proof fn count_with_one_more(links: [Link], node_count: Int) {
   claim count(links, node_count)
     == count(before, node_count) - Int(not connect_ends_of(before, last))
 
+  // Both ends' leaders were counted, and only the larger one stops being a leader.
   leader_leads_itself(before, last.source)
   leader_leads_itself(before, last.target)
   count_differs_at(

@@ -50,8 +50,6 @@ pub proof fn no_rival_is_smaller(
   prove identical((passing + rival)[..top], links_of(all)[..top])
   pieces.each_link_removes_one_at_most(passing + rival, top, node_count)
   pieces.leave_no_more_pieces(passing + rival, links_of(all), node_count)
-  prove all.count(ranked => ranked.is_in_forest and not ranked.passes(threshold))
-    == all[top..].count(ranked => ranked.is_in_forest)
 }
 
 pub proof fn count_kept_pieces(
@@ -75,11 +73,6 @@ pub proof fn count_kept_pieces(
     prove every link in links_of(all) { pieces.connect_ends_of(kept, link) } by {
       split = Split { one_side: pieces.piece_of(kept, link.source, node_count) }
       prove every other in kept { not split.is_crossed_by(other) }
-      prove every ranked in all {
-        not (ranked.is_in_forest and split.is_crossed_by(ranked.link))
-      }
-
-      prove not split.is_crossed_by(link)
     }
 
     pieces.leave_no_more_pieces(kept, links_of(all), node_count)

@@ -62,7 +62,6 @@ pub fn to_links(edges: [Edge], nodes: Names, direction: Direction) -> List<Link>
 
   var found = List<Link>()
   for at, edge in edges {
-    invariant every given in edges[..at] { has_good_weight(given) and not is_loop(given) }
     invariant mirrors(found, with_weight(edges[..at]), nodes)
 
     if not edge.weight.is_finite() or edge.weight < 0.0 {

@@ -51,7 +51,6 @@ proof fn connected_by_name(
     side = Side { names: nodes.names_of(piece) }
     pieces.links_connect_their_ends(numbered)
     prove every at, edge in edges { side.names.has(edge.source) == side.names.has(edge.target) }
-    prove side.names.has(nodes.name(first)) and not side.names.has(nodes.name(second))
   }
 }
 
@@ -81,9 +80,7 @@ internal proof fn fewest_connectors(
 
   passing_links = ranking.links_of(network.ranked.filter(ranked => ranked.passes(threshold)))
   prove network.spells(all, ranking.links_of(network.ranked))
-  prove network.spells(rival, rival_links)
   prove network.spells(passing, passing_links)
-  prove network.spells(passing + rival, passing_links + rival_links)
   prove every link in ranking.links_of(network.ranked) {
     pieces.connect_ends_of(passing_links + rival_links, link)
   } by {
