@@ -16,6 +16,11 @@ test "of equally surprising connectors, the heavier is chosen, and then the firs
   expect routes(Network.from_edges(cycle, direction: :directed).survivors(0.05, true)) == "c-a b-c"
 }
 
+test "the least difference in weight breaks a tie" {
+  lone = [edge("a", "b", 1.0), edge("c", "d", 1.0.nextafter(2.0))]
+  expect routes(Network.from_edges(lone).survivors(1.0)) == "c-d a-b"
+}
+
 // Zoe is in every group, so none of her pairs is a surprise, and the heavier comes last by name.
 test "of equally surprising pairs of items, the one that shares more groups is the connector" {
   network = Network.from_memberships(clubs(["chess: ann bo zoe", "choir: bo zoe", "darts: zoe"]))

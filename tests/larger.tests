@@ -1,4 +1,4 @@
-// Checks every answer against the models, on networks of up to 100 nodes.
+// Checks every answer against the models, on networks too large to draw an edge at a time.
 import backbone { Correction, Edge, Membership, Network, Survivor }
 import random
 import ./model
@@ -117,4 +117,25 @@ test "larger memberships agree with the models" (shape: Shape, correction: Corre
 
   expect network.node_count() == items.size and network.edge_count() == linked
   check_network(network, tested, correction, false)
+}
+
+// Most of the edges are so light that thousands of the others pass.
+test "a hub of 50,000 edges has the textbook's scores" {
+  correction = each(Correction.all)
+  var rng = random.new(3)
+  weights = List.filled_by(50_000, at => if at % 8 == 0 { 1.0 + 9.0 * rng.float() } else { 0.001 })
+  edges = List.filled_by(weights.size, at => edge("hub", "{at}", weights[at]))
+  network = Network.from_edges(edges, correction)
+  all = network.survivors(1.0)
+
+  strength = weights.sum()
+  p_values = all.map(kept => (1.0 - kept.weight / strength).powi(weights.size - 1))
+  expect all.size == weights.size
+  for at, kept in all { expect model.is_close(kept.p_value, p_values[at]) }
+
+  tested = p_values.map(p_value => if correction is :uncorrected { p_value } else { 2.0 * p_value })
+  for threshold in odd_thresholds {
+    expect network.survivors(threshold)
+      == all[..model.accepted_count(tested, correction, threshold)]
+  }
 }

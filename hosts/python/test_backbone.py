@@ -19,7 +19,7 @@ class BackboneTest(unittest.TestCase):
     def test_bad_input_is_refused(self):
         with self.assertRaisesRegex(InvalidEdge, 'from "a" to "b" has the weight -1'):
             Network.from_edges([Edge("a", "b", -1)])
-        for threshold in [-0.01, 5, math.nan]:
+        for threshold in [-0.01, -5e-324, 1 + 2**-52, 5, math.nan]:
             with self.assertRaises(InvalidArgument):
                 Network.from_edges([]).survivors(threshold)
 
