@@ -9,17 +9,13 @@ import ./core/corrections { Family }
 import ./core/curve
 import ./core/disparity
 import ./core/forest { Split }
-import ./core/links { NodeId }
+import ./core/links { Link, NodeId }
 import ./core/names { Names }
 import ./core/pieces
-import ./core/ranking { rank }
+import ./core/ranking { RankedLink, rank }
 import ./core/roster { Roster }
 import ./core/spanning
 import ./core/weighted
-
-pub type Link = links.Link
-
-pub type RankedLink = ranking.RankedLink
 
 pub type Correction = corrections.Correction
 pub type CurvePoint = curve.CurvePoint
@@ -89,7 +85,7 @@ export fn Network.from_edges(
 
   // Just the invalid lists are refused, and a refusal names an edge that's at fault.
   claim succeeds == weighted.are_valid(edges, direction)
-  claim if fails InvalidEdge(refusal) { refusal.is_true_of(edges, direction) }
+  claim if fails InvalidEdge(refusal) { weighted.is_justified(refusal, edges, direction) }
 
   nodes = weighted.node_names(edges)
   var found = weighted.to_links(edges, nodes, direction)

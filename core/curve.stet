@@ -69,7 +69,7 @@ fn Remains.point(self, threshold: F64, passed: Int) -> CurvePoint {
 pub fn sweep(all: [RankedLink], node_count: Size, preserve_connectivity: Bool) -> List<CurvePoint> {
   proved require is_in_order(all) and every ranked in all { 0.0 <= ranked.adjusted_p_value <= 1.0 }
 
-  claim every point in result { point.describes(all, node_count, preserve_connectivity) }
+  claim every point in result { describes(point, all, node_count, preserve_connectivity) }
   claim result.size >= 2 and result[0].threshold == 0.0 and result[result.size - 1].threshold == 1.0
   claim steps_through(result, all)
 
@@ -85,7 +85,7 @@ pub fn sweep(all: [RankedLink], node_count: Size, preserve_connectivity: Bool) -
     // The totals are those of the links that have passed, and of the protected ones.
     invariant remains.holds(all, passed, node_count, preserve_connectivity)
     invariant 0.0 <= threshold <= 1.0 and every done in all[..passed] { done.passes(threshold) }
-    invariant every point in points { point.describes(all, node_count, preserve_connectivity) }
+    invariant every point in points { describes(point, all, node_count, preserve_connectivity) }
     invariant if points.is_empty() { threshold == 0.0 } else { points[0].threshold == 0.0 }
 
     // No threshold at which more links pass has been skipped.
@@ -119,19 +119,19 @@ pub fn sweep(all: [RankedLink], node_count: Size, preserve_connectivity: Bool) -
 // The rest of this file is only for proofs.
 
 // Whether the point's counts are those of the links that are kept at its threshold.
-pub spec fn CurvePoint.describes(
-  self,
+pub spec fn describes(
+  point: CurvePoint,
   all: [RankedLink],
   node_count: Size,
   preserve: Bool,
 ) -> Bool {
-  @edges == all.count(ranked => ranked.is_kept(@threshold, preserve))
-    and @connectors == @edges - all.count(ranked => ranked.passes(@threshold))
-    and @components
+  point.edges == all.count(ranked => ranked.is_kept(point.threshold, preserve))
+    and point.connectors == point.edges - all.count(ranked => ranked.passes(point.threshold))
+    and point.components
       == node_count
-        - all.count(ranked => ranked.is_kept(@threshold, preserve) and ranked.is_in_forest)
-    and @nodes
-      == range_list(0, node_count).count(node => keeps_node(all, node, @threshold, preserve))
+        - all.count(ranked => ranked.is_kept(point.threshold, preserve) and ranked.is_in_forest)
+    and point.nodes
+      == range_list(0, node_count).count(node => keeps_node(all, node, point.threshold, preserve))
 }
 
 pub spec fn keeps_node(all: [RankedLink], node: Int, threshold: F64, preserve: Bool) -> Bool {

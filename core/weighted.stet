@@ -57,7 +57,7 @@ pub fn to_links(edges: [Edge], nodes: Names, direction: Direction) -> List<Link>
   }
 
   claim if succeeds { result.size == edges.count(edge => edge.weight != 0.0) }
-  claim if fails InvalidEdge(refusal) { refusal.is_true_of(edges, direction) }
+  claim if fails InvalidEdge(refusal) { is_justified(refusal, edges, direction) }
   claim if succeeds { are_valid(edges, direction) }
 
   var found = List<Link>()
@@ -142,14 +142,14 @@ pub spec fn are_valid(edges: [Edge], direction: Direction) -> Bool {
 }
 
 // Whether the edge is one of those that were given, and really has the flaw.
-pub spec fn InvalidEdge.is_true_of(self, edges: [Edge], direction: Direction) -> Bool {
-  has_flaw = match @flaw {
-    :bad_weight => not has_good_weight(@edge)
-    :self_loop => is_loop(@edge)
-    :repeated => is_repeated(@edge, edges, direction)
+pub spec fn is_justified(refusal: InvalidEdge, edges: [Edge], direction: Direction) -> Bool {
+  has_flaw = match refusal.flaw {
+    :bad_weight => not has_good_weight(refusal.edge)
+    :self_loop => is_loop(refusal.edge)
+    :repeated => is_repeated(refusal.edge, edges, direction)
   }
 
-  has_flaw and any edge in edges { identical(edge, @edge) }
+  has_flaw and any edge in edges { identical(edge, refusal.edge) }
 }
 
 spec fn has_good_weight(edge: Edge) -> Bool { 0.0 <= edge.weight <= F64.max_value() }

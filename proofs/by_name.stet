@@ -169,7 +169,7 @@ internal proof fn point_describes_survivors(
 ) {
   require network.survivors(threshold, preserve) returns _
   require identical(network.survivors(threshold, preserve), kept)
-  require point.describes(network.ranked, network.nodes.count(), preserve)
+  require curve.describes(point, network.ranked, network.nodes.count(), preserve)
   require every ranked in network.ranked {
     ranked.passes(threshold) == ranked.passes(point.threshold)
   }
