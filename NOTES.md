@@ -18,7 +18,8 @@
 ## Other rules
 - Names are compared byte for byte, so "Ann" and "ann" are different nodes.
 - An edge of weight 0 is never a repeat, a loop or a connector, but its ends count as nodes.
+- When an edge is given twice, the refusal names the later one.
 - A weighted survivor has its source and target the way round that they were given. In a pair of items, the source is the name that sorts first.
 - A repeated membership counts once. Only the groups and items that some membership names exist, and a group with one member counts.
-- Of edges with the same p-value, the heavier ranks first, and then the first by its ends' names.
+- Of edges with the same p-value, the heavier ranks first, and then the first by its ends' names. A directed edge's source is compared first, and otherwise the end that sorts first.
 - P-values are floats. One that's within rounding of the threshold may fall on either side, and one below about 1e-323 is 0, which passes even a threshold of 0.

@@ -74,20 +74,27 @@ Scoring 2 million edges takes about half a second, and 50 million about 11 secon
 
 ## What's proved
 
-These hold for every call that returns. The claims are in proved.stet and backbone.stet.
+These hold for every call that returns, at any size. The claims are in proved.stet and backbone.stet.
 
-- Tightening the threshold never adds an edge, with or without connectors.
-- Every survivor of weighted edges is an edge that you gave, with exactly its weight.
-- Every survivor of memberships is weighted by exactly the number of different groups that its items share.
-- Every edge with weight, and every pair that shares a group, is scored. If its adjusted p-value passes the threshold, it survives.
-- A survivor is marked as a connector exactly when it didn't pass, and there are none unless you ask.
-- If you preserve connectivity, nodes that were connected stay connected.
+- **Input.** A list of edges is refused exactly when it has a bad weight, a loop or a repeat. The refusal names an edge that you gave, and that has that flaw. The nodes are just the names that you gave.
+- **Nothing is lost.** A threshold of 1 returns every edge with weight, and every pair that shares a group. At any threshold, an edge survives if its adjusted p-value passes.
+- **Weights.** Every survivor of weighted edges is an edge that you gave, with exactly its weight. Every survivor of memberships is weighted by exactly the number of different groups that its items share.
+- **Order.** Survivors come in ascending order of both p-values. Tightening the threshold never adds an edge, with or without connectors.
+- **Marks.** A survivor is marked as a connector exactly when it didn't pass, and there are none unless you ask.
+- **Connectivity.** If you preserve it, nodes that your edges or memberships connected stay connected. No smaller choice of edges would join up those that pass, and an edge is a connector only if all those ranked above it leave its ends apart.
+- **The curve.** Its thresholds rise from 0 to 1, with a point between them only where more edges pass. At any threshold, the last point that isn't above it has the survivors' exact `edges`, `connectors`, `nodes` and `components`.
+
+The proofs take the scores as they come. They'd all hold with a wrong p-value or the wrong correction, and they don't show that a call can't panic or run out of memory. They stop at the Stet calls, so they don't cover the Python wrapper.
 
 ## What's only tested
 
-- The p-values and the corrections, against textbook versions, exact arithmetic and pure noise.
-- That the connectors are the fewest and the most surprising, and that no edge is returned twice.
-- That the curve agrees with the survivors at every threshold.
-- That invalid edges are refused and valid ones accepted, and that the order of the input makes no difference.
+- The p-values and the corrections, against textbook versions, exact arithmetic and pure noise. Drawn networks have up to 100 nodes, and one hub has 50,000 edges.
+- The curve's `weight_share`.
+- The order of edges with the same p-value, which decides between equally good connectors.
+- That no edge is returned twice, and that the order of the input makes no difference.
+- The defaults, a refusal's wording, and that it names the later of two repeats.
+- Calls from Python, and networks of 2 million edges.
 
-Indexes, integer arithmetic and a threshold's range are checked at run time.
+## What's checked at run time
+
+Each of these panics if it's ever false: that a threshold is from 0 to 1, that every p-value is from 0 to 1 before it's corrected, and that indexes and integer arithmetic are in range.
