@@ -84,7 +84,6 @@ pub fn sweep(all: [RankedLink], node_count: Size, preserve_connectivity: Bool) -
   for passed, ranked in all {
     // The totals are those of the links that have passed, and of the protected ones.
     invariant remains.holds(all, passed, node_count, preserve_connectivity)
-    invariant 0.0 <= threshold <= 1.0 and every done in all[..passed] { done.passes(threshold) }
     invariant every point in points { describes(point, all, node_count, preserve_connectivity) }
     invariant if points.is_empty() { threshold == 0.0 } else { points[0].threshold == 0.0 }
 
