@@ -97,4 +97,4 @@ The proofs take the scores as they come. They'd all hold with a wrong p-value or
 
 ## What's checked at run time
 
-Each of these panics if it's ever false: that a threshold is from 0 to 1, that every p-value is from 0 to 1 before it's corrected, and that indexes and integer arithmetic are in range.
+A call is stopped if any of these is false: that a threshold is from 0 to 1, that every p-value is from 0 to 1 before it's corrected, and that indexes and integer arithmetic are in range.
