@@ -78,7 +78,7 @@ These hold for every call that returns, at any size. The claims are in proved.st
 
 - **Input.** A list of edges is refused exactly when it has a bad weight, a loop or a repeat. The refusal names an edge that you gave, and that has that flaw. The nodes are just the names that you gave.
 - **Nothing is lost.** A threshold of 1 returns every edge with weight, and every pair that shares a group. At any threshold, an edge survives if its adjusted p-value passes.
-- **Weights.** Every survivor of weighted edges is an edge that you gave, with exactly its weight. Every survivor of memberships is weighted by exactly the number of different groups that its items share.
+- **Weights.** Every survivor of weighted edges is an edge that you gave, with exactly its weight. Every survivor of memberships joins two items that share a group, and is weighted by exactly the number of different groups that they share.
 - **Order.** Survivors come in ascending order of both p-values. Tightening the threshold never adds an edge, with or without connectors.
 - **Marks.** A survivor is marked as a connector exactly when it didn't pass, and there are none unless you ask.
 - **Connectivity.** If you preserve it, nodes that your edges or memberships connected stay connected. No smaller choice of edges would join up those that pass, and an edge is a connector only if all those ranked above it leave its ends apart.

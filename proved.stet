@@ -76,6 +76,19 @@ pub proof fn no_pair_is_lost(memberships: [Membership], correction: Correction) 
   }
 }
 
+pub proof fn no_pair_is_invented(
+  memberships: [Membership],
+  correction: Correction,
+  threshold: Threshold,
+  preserve: Bool,
+) {
+  claim if Network.from_memberships(memberships, correction) returns network {
+    every kept in network.survivors(threshold, preserve) {
+      kept.source != kept.target and roster.share_a_group(memberships, kept.source, kept.target)
+    }
+  }
+}
+
 pub proof fn passing_edges_survive(network: Network, threshold: Threshold, preserve: Bool) {
   claim if network.survivors(threshold, preserve) returns survivors {
     every edge in network.survivors(1.0) {

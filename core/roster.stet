@@ -90,6 +90,12 @@ pub spec fn belongs(memberships: [Membership], item: Str, group: Str) -> Bool {
   any given in memberships { given.item == item and given.group == group }
 }
 
+pub spec fn share_a_group(memberships: [Membership], first: Str, second: Str) -> Bool {
+  any given in memberships {
+    given.item == first and belongs(memberships, second, given.group)
+  }
+}
+
 // Whether the roster has all of these memberships, and no others.
 pub spec fn Roster.holds(self, memberships: [Membership]) -> Bool {
   lists_exactly(@groups_of, memberships, @items, @groups)
@@ -162,6 +168,7 @@ spec fn lists_shared(shared: [Text], memberships: [Membership], first: Str, seco
 
 pub spec fn has_exact_count(link: Link, items: Names, memberships: [Membership]) -> Bool {
   link.source < link.target < items.count()
+    and share_a_group(memberships, items.name(link.source), items.name(link.target))
     and is_shared_count(link.weight, memberships, items.name(link.source), items.name(link.target))
 }
 
