@@ -77,7 +77,7 @@ Scoring 2 million edges takes about half a second, and 50 million about 11 secon
 These hold for every call that returns, at any size. The claims are in proved.stet and backbone.stet.
 
 - **Input.** A list of edges is refused exactly when it has a bad weight, a loop or a repeat. The refusal names an edge that you gave, and that has that flaw. The nodes are just the names that you gave.
-- **Nothing is lost.** A threshold of 1 returns every edge with weight, and every pair that shares a group. At any threshold, an edge survives if its adjusted p-value passes.
+- **Nothing is lost or doubled.** A threshold of 1 returns every edge with weight, and every pair that shares a group. At any threshold, an edge survives if its adjusted p-value passes, and none is returned twice.
 - **Weights.** Every survivor of weighted edges is an edge that you gave, with exactly its weight. Every survivor of memberships joins two items that share a group, and is weighted by exactly the number of different groups that they share.
 - **Order.** Survivors come in ascending order of both p-values. Tightening the threshold never adds an edge, with or without connectors.
 - **Marks.** A survivor is marked as a connector exactly when it didn't pass, and there are none unless you ask.
@@ -91,7 +91,7 @@ The proofs take the scores as they come. They'd all hold with a wrong p-value or
 - The p-values and the corrections, against textbook versions, exact arithmetic and pure noise. Drawn networks have up to 100 nodes, and one hub has 50,000 edges.
 - The curve's `weight_share`.
 - The order of edges with the same p-value, which decides between equally good connectors.
-- That no edge is returned twice, and that the order of the input makes no difference.
+- That the order of the input makes no difference.
 - The defaults, a refusal's wording, and that it names the later of two repeats.
 - Calls from Python, and networks of 2 million edges.
 

@@ -74,6 +74,10 @@ export fn Network.from_edges(
   }
 
   claim if succeeds {
+    links.are_distinct(ranking.links_of(result.ranked), direction)
+  }
+
+  claim if succeeds {
     result.edge_count() == edges.count(edge => edge.weight != 0.0)
   }
 
@@ -106,6 +110,7 @@ export fn Network.from_memberships(
     roster.has_exact_count(ranked.link, result.nodes, memberships)
   }
 
+  claim links.are_distinct(ranking.links_of(result.ranked), :undirected)
   claim every name: Text {
     result.nodes.all().has(name) == roster.is_an_item(name, memberships)
   }

@@ -89,6 +89,41 @@ pub proof fn no_pair_is_invented(
   }
 }
 
+pub proof fn no_edge_comes_twice(
+  edges: [Edge],
+  correction: Correction,
+  direction: Direction,
+  threshold: Threshold,
+  preserve: Bool,
+) {
+  claim if Network.from_edges(edges, correction, direction) returns network {
+    if network.survivors(threshold, preserve) returns kept {
+      backbone.has_no_repeat(kept, direction)
+    }
+  }
+
+  if Network.from_edges(edges, correction, direction) returns network {
+    backbone.distinct_by_name(network, direction, threshold, preserve)
+  }
+}
+
+pub proof fn no_pair_comes_twice(
+  memberships: [Membership],
+  correction: Correction,
+  threshold: Threshold,
+  preserve: Bool,
+) {
+  claim if Network.from_memberships(memberships, correction) returns network {
+    if network.survivors(threshold, preserve) returns kept {
+      backbone.has_no_repeat(kept, :undirected)
+    }
+  }
+
+  if Network.from_memberships(memberships, correction) returns network {
+    backbone.distinct_by_name(network, :undirected, threshold, preserve)
+  }
+}
+
 pub proof fn passing_edges_survive(network: Network, threshold: Threshold, preserve: Bool) {
   claim if network.survivors(threshold, preserve) returns survivors {
     every edge in network.survivors(1.0) {

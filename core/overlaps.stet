@@ -5,6 +5,9 @@ pub data Overlap { first: NodeId, second: NodeId, shared: Size }
 
 // A count for each item, which can be cleared without visiting those that are 0.
 type Counter { counts: List<Size>, counted: List<NodeId> }
+  claim every later in 0..@counted.size {
+    every earlier in 0..later { @counted[earlier] != @counted[later] }
+  }
   claim every item: NodeId {
     @counted.has(item) == (item < @counts.size and @counts[item] > 0)
   }
@@ -30,6 +33,7 @@ fn Counter.add_each(edit self, items: [NodeId]) {
 }
 
 fn Counter.to_overlaps(self, first: NodeId) -> List<Overlap> {
+  claim are_in_order(result)
   claim every pair in result {
     pair.first == first
       and pair.second < @counts.size
@@ -64,7 +68,7 @@ fn Counter.clear(edit self) {
 pub fn find_all(groups_of: [List<NodeId>], group_count: Size) -> List<Overlap> {
   proved require every groups in groups_of { is_ascending(groups) }
 
-  claim every pair in result { is_exact(pair, groups_of) }
+  claim are_in_order(result) and every pair in result { is_exact(pair, groups_of) }
   claim every first: NodeId {
     if first < groups_of.size { has_partners_of(result, groups_of, first) }
   }
@@ -73,6 +77,7 @@ pub fn find_all(groups_of: [List<NodeId>], group_count: Size) -> List<Overlap> {
   var found = List<Overlap>(), partners = Counter.new(groups_of.size)
   for item, groups in groups_of {
     invariant partners.counts.size == groups_of.size and partners.counted.is_empty()
+    invariant are_in_order(found) and every pair in found { pair.first < item }
     invariant every done: NodeId {
       if done < item { has_partners_of(found, groups_of, done) }
     }
@@ -142,6 +147,15 @@ fn members_after(members: [NodeId], item: NodeId) -> [NodeId] {
 pub spec fn is_ascending(ids: [NodeId]) -> Bool {
   every later in 0..ids.size {
     every earlier in 0..later { ids[earlier] < ids[later] }
+  }
+}
+
+// Whether the pairs ascend, so that none is listed twice.
+pub spec fn are_in_order(pairs: [Overlap]) -> Bool {
+  every later in 0..pairs.size {
+    every earlier in 0..later {
+      (pairs[earlier].first, pairs[earlier].second) < (pairs[later].first, pairs[later].second)
+    }
   }
 }
 

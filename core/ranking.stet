@@ -36,14 +36,22 @@ pub fn rank(
     any ranked in result { identical(ranked.link, link) }
   }
 
+  claim is_permutation(links_of(result), found)
+
   var tested = List.filled_by(found.size, at => (found[at], p_values[at]))
+  spec unsorted = tested
+  prove identical(unsorted.map(((link, _)) => link), found)
   tested.sort_by_int(((_, p_value)) => links.sort_key(p_value))
+  proof permutation_map(tested, unsorted, ((link, _)) => link)
   adjusted = corrections.adjust(tested.map(((_, p_value)) => p_value), family, correction)
   marks = forest.mark(tested.map(((link, _)) => link))
-  List.filled_by(tested.size, at => {
+  all = List.filled_by(tested.size, at => {
     (link, p_value) = tested[at]
     RankedLink { link, p_value, adjusted_p_value: adjusted[at], is_in_forest: marks[at] }
   })
+
+  prove identical(links_of(all), tested.map(((link, _)) => link))
+  all
 }
 
 pub fn RankedLink.passes(self, threshold: F64) -> Bool { @adjusted_p_value <= threshold }

@@ -63,7 +63,7 @@ fn without_repeats(ids: [NodeId]) -> List<NodeId> {
 // Returns a link for each pair of items that share a group, weighted by how many they share.
 pub fn Roster.to_links(self) -> List<Link> {
   claim every link in result { @is_exact(link) }
-  claim @has_every_pair(result)
+  claim @has_every_pair(result) and links.are_distinct(result, :undirected)
 
   overlaps.find_all(@groups_of, @groups.count())
     .map(pair => Link { source: pair.first, target: pair.second, weight: F64(pair.shared) })

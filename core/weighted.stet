@@ -58,7 +58,9 @@ pub fn to_links(edges: [Edge], nodes: Names, direction: Direction) -> List<Link>
 
   claim if succeeds { result.size == edges.count(edge => edge.weight != 0.0) }
   claim if fails InvalidEdge(refusal) { is_justified(refusal, edges, direction) }
-  claim if succeeds { are_valid(edges, direction) }
+  claim if succeeds {
+    are_valid(edges, direction) and links.are_distinct(result, direction)
+  }
 
   var found = List<Link>()
   for at, edge in edges {

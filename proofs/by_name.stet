@@ -54,6 +54,40 @@ proof fn connected_by_name(
   }
 }
 
+internal spec fn has_no_repeat(edges: [Survivor], direction: Direction) -> Bool {
+  every later in 0..edges.size {
+    every earlier in 0..later { not have_same_ends(edges[earlier], edges[later], direction) }
+  }
+}
+
+spec fn have_same_ends(a: Survivor, b: Survivor, direction: Direction) -> Bool {
+  (a.source == b.source and a.target == b.target)
+    or (direction is :undirected and a.source == b.target and a.target == b.source)
+}
+
+internal proof fn distinct_by_name(
+  network: Network,
+  direction: Direction,
+  threshold: Threshold,
+  preserve: Bool,
+) {
+  require links.are_distinct(ranking.links_of(network.ranked), direction)
+
+  claim if network.survivors(threshold, preserve) returns kept { has_no_repeat(kept, direction) }
+
+  numbered = ranking.links_of(network.ranked.filter(ranked => ranked.is_kept(threshold, preserve)))
+  prove links.are_distinct(numbered, direction)
+  if network.survivors(threshold, preserve) returns kept {
+    prove network.spells(kept, numbered)
+
+    // No two nodes have the same name.
+    prove every at, edge in kept {
+      network.nodes.find(edge.source) == numbered[at].source
+        and network.nodes.find(edge.target) == numbered[at].target
+    }
+  }
+}
+
 internal proof fn fewest_connectors(
   network: Network,
   threshold: Threshold,
