@@ -39,10 +39,7 @@ pub fn rank(
   claim is_permutation(links_of(result), found)
 
   var tested = List.filled_by(found.size, at => (found[at], p_values[at]))
-  spec unsorted = tested
-  prove identical(unsorted.map(((link, _)) => link), found)
   tested.sort_by_int(((_, p_value)) => links.sort_key(p_value))
-  proof permutation_map(tested, unsorted, ((link, _)) => link)
   adjusted = corrections.adjust(tested.map(((_, p_value)) => p_value), family, correction)
   marks = forest.mark(tested.map(((link, _)) => link))
   all = List.filled_by(tested.size, at => {

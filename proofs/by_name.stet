@@ -78,8 +78,6 @@ internal proof fn distinct_by_name(
   numbered = ranking.links_of(network.ranked.filter(ranked => ranked.is_kept(threshold, preserve)))
   prove links.are_distinct(numbered, direction)
   if network.survivors(threshold, preserve) returns kept {
-    prove network.spells(kept, numbered)
-
     // No two nodes have the same name.
     prove every at, edge in kept {
       network.nodes.find(edge.source) == numbered[at].source
