@@ -46,7 +46,7 @@ for pair in network.survivors(0.05):
 
 | Call | What it does |
 |-|-|
-| `Network.from_edges(edges, correction, direction)` | Scores each `Edge { source, target, weight }` with the disparity filter. The direction is `:undirected` unless you pass `:directed`. A weight of 0 is no edge. It fails with `InvalidEdge` for a negative, infinite or NaN weight, a repeated edge, or an edge from a node to itself. |
+| `Network.from_edges(edges, correction, direction)` | Scores each `Edge { source, target, weight }` with the disparity filter. The direction is `:undirected` unless you pass `:directed`. A weight is a 64-bit float, so Python rounds a `Decimal`, or an integer above 2^53, on the way in. A weight of 0 is no edge. It fails with `InvalidEdge` for a negative, infinite or NaN weight, a repeated edge, or an edge from a node to itself. |
 | `Network.from_memberships(memberships, correction)` | Takes each `Membership { item, group }`, joins the items that share groups, and scores the pairs with the hypergeometric test. A pair's weight is the number of groups that it shares. |
 | `survivors(threshold, preserve_connectivity)` | Returns the edges whose `adjusted_p_value` is at most the threshold, most surprising first. Each also has its `source`, `target`, `weight`, `p_value` and `is_connector`. A threshold is from 0 to 1, and 1 returns every edge. |
 | `curve(preserve_connectivity)` | Returns the `edges`, `connectors`, `nodes`, `components` and `weight_share` that remain at 0, at 1, and at each `threshold` where more edges pass. |
@@ -56,21 +56,23 @@ With `preserve_connectivity: true`, nodes that were connected stay connected, ig
 
 ## Scores
 
-- **Weights.** An edge with a share s of the weight at a node with k edges has the p-value (1 - s)^(k - 1) there, and takes the smaller of its two ends' p-values. A directed edge is compared with what its source sends, and with what its target receives. The correction counts two tests for each edge.
-- **Memberships.** A pair's p-value is the chance of sharing at least as many groups, if each item had joined the same number of groups at random. The correction counts a test for every pair of items, even one that shares nothing.
+- **Weights.** An edge with a share s of the weight at a node with k edges has the p-value (1 - s)^(k - 1) there, and takes the smaller of its two ends' p-values. A directed edge is compared with what its source sends, and with what its target receives. That's two tests, so a correction doubles the p-value, and then corrects for the number of edges.
+- **Memberships.** A pair's p-value is the chance of sharing at least as many groups, if each item had joined the same number of groups at random. The correction counts a test for every pair of items, even one that shares nothing. Chance here makes every group equally popular. If some groups are far larger than others, most pairs may pass just because they're in those.
 
 | Correction | What a threshold of 0.05 means |
 |-|-|
 | `:benjamini_hochberg` (the default) | On average, about 5% or fewer of the edges that pass are flukes. |
 | `:holm` | There's at most a 5% chance that any edge passes by a fluke. |
 | `:bonferroni` | The same, by a simpler rule that may keep fewer edges. |
-| `:uncorrected` | Each test by itself lets 5% of flukes through. |
+| `:uncorrected` | Each test by itself lets 5% of flukes through. A weighted edge has two, so up to 10% get through. |
 
 The corrected disparity filter is strict, and may keep nothing if weights are fairly even. Look at the curve, or use `:uncorrected`, which is the filter as it was first published.
 
 ## Size
 
-Scoring 2 million edges takes about half a second, and 50 million about 11 seconds. Allow 100 bytes for each edge while it's scored, beside your input. Every pair that shares a group is an edge, so one group of 10,000 items makes 50 million.
+Scoring 2 million edges takes about half a second, and 50 million about 11 seconds. Allow 100 bytes for each edge while it's scored, beside your input, or up to 300 for weighted edges from Python.
+
+Every pair that shares a group is an edge, so one group of 10,000 items makes 50 million, and one of 100,000 needs some 500 GB. Nothing is refused for its size. In Python, a call inside `with stet_backbone.limits(memory=10**9):` raises `TooLarge` before it can use more bytes than that. Pairs that share many groups take longer: 2 million pairs that share 2,500 each take about 20 seconds.
 
 ## What's proved
 

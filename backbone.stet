@@ -34,7 +34,8 @@ pub data Survivor {
   target: Text,
   // The weight that was given, or the number of groups that the two items share.
   weight: F64,
-  // How likely chance is to give the edge this much weight or more.
+  // How likely chance is to give the edge this much weight or more. A weighted edge has one at each
+  // end, and this is the smaller.
   p_value: F64,
   // The p-value after correcting for the number of tests. This is what a threshold is applied to.
   adjusted_p_value: F64,

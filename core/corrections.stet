@@ -7,7 +7,7 @@ pub type Correction =
   | holm
   // The same promise as Holm's, by a simpler rule that may keep fewer edges.
   | bonferroni
-  // Each edge is judged as if it were the only one tested.
+  // Each test is judged as if it were the only one. A weighted edge has one at each end.
   | uncorrected
 
 // All the tests that could have let an edge through.
