@@ -1,15 +1,7 @@
 # Notes
 
 ## Open questions
-- **Should chance allow for popular groups?** The hypergeometric test that SPEC.md asks for doesn't. When 300 items each make 50 independent picks among 5,000 groups, and the nth group is 1/n as popular as the first, 44,778 of the 44,850 pairs pass 0.05. With equally popular groups, none does. A second test that also keeps each group's size would allow for it, and would be slower.
-- **Which correction is meant?** SPEC.md names none. The default is Benjamini-Hochberg, since it's the kindest to small nodes. Holm, Bonferroni and no correction can be chosen. Even the default can leave nothing of a small weighted network: at 0.05, the 254 edges of Les Misérables keep none, where no correction keeps 9.
-- **How many tests are there?** A weighted edge can pass at either end, so it counts as two tests. With memberships, every pair of items counts as a test, even a pair that shares nothing. Tools that count one test for each edge keep more edges than this package does, and more flukes than their threshold allows.
-- **Should a node's only edge always survive?** It doesn't here. One edge holds all of its node's weight whatever chance does, so only its other end can speak for it. Preserving connectivity keeps it, marked as a connector.
-- **What do a repeated edge and an edge from a node to itself mean?** Both are refused. Adding repeats up would return a weight that the user never gave, and counting or dropping a loop changes the scores of its node's other edges.
-- **Should an edge that's exactly on the threshold always pass?** Rounding decides. Of a node's weights 18, 1 and 1, the first has a p-value of exactly 0.01, but gets 0.010000000000000002 and fails an uncorrected 0.01. Rounding can also split a tie, and so rank the lighter edge first. Rounding the scores to 12 digits would mend nearly all such cases, and would lose the other digits.
-- **Should p-values below 1e-323 be told apart?** They're all 0, so they rank by weight, and no threshold removes them. An edge with half the weight at a node of 2,000 edges is one. Ranking and reporting by logarithms would tell them apart.
-- **Is a 64-bit float exact enough for a weight?** From Python, 2^53 + 1 comes back as 2^53, with no warning. Keeping such weights would take a second kind of edge, or a survivor that gives its place in the input.
-- **Should a network that's too large be refused?** None is, since SPEC.md gives no limit. One group of 100,000 items makes 5 billion edges, and the call takes memory until there's none. An optional limit on the number of edges could fail it early.
+- **May a survivor gain a field?** The ticket on strata asks that each survivor give what chance would, and also that today's programs keep working as written. The number is a new last field, `expected_shared`, which Stet code that builds a survivor can leave out. But Python code that unpacks a survivor into six names needs a seventh, as does Rust or Go code that has to list every field. A call on the network that looks the number up would break nothing, and the survivor itself wouldn't have it.
 
 ## Rules that always hold
 1. Tightening my threshold never adds an edge, even when I preserve connectivity.
@@ -19,6 +11,9 @@
 5. If I preserve connectivity, nodes that were connected stay connected, by as few connectors as possible.
 6. An edge's scores are those of the test and the correction that I chose, and it survives if it passes.
 7. The curve tells me what I'd really get at each threshold.
+8. A group that's alone in its stratum is never evidence: taking it out changes no remaining pair's uncorrected p-value.
+9. Whatever strata I choose, I get the same pairs, each weighted by exactly the number of groups that it shares in all strata together.
+10. With all groups in one stratum, I get exactly the answers that I get without strata.
 
 ## Other rules
 - Names are compared byte for byte, so "Ann" and "ann" are different nodes.
@@ -27,4 +22,19 @@
 - A weighted survivor has its source and target the way round that they were given. In a pair of items, the source is the name that sorts first.
 - A repeated membership counts once. Only the groups and items that some membership names exist, and a group with one member counts.
 - Of edges with the same p-value, the heavier ranks first, and then the first by its ends' names. A directed edge's source is compared first, and otherwise the end that sorts first.
-- P-values are floats. One that's within rounding of the threshold may fall on either side, and one below about 1e-323 is 0, which passes even a threshold of 0.
+- Chance allows for popular groups only if I ask for strata: by size, by label or by both. A group's size is its number of different members, and labels are compared byte for byte.
+- With strata, a pair's p-value is the chance itself of sharing at least as many groups in total, to nine significant digits down to 1e-300. A pair that couldn't have shared fewer gets exactly 1.
+- Neither the order of the memberships nor that of the labels changes any answer.
+- Each survivor of memberships gives the number of groups that chance would have it share on average. A survivor of weighted edges has none.
+- A network counts its strata, and the groups that are alone in theirs. Both are 0 for weighted edges and for no memberships. Without strata, a network's only group is alone.
+- If I give a list of labels, even an empty one, every group needs exactly one. The refusal names the first group at fault in sorted order, and says whether it has none or several. The same label twice counts once, the empty text is a label like any other, and labels for a group that no membership names are ignored.
+
+### Decided by the owner
+- The default correction is Benjamini-Hochberg, even though it can leave nothing of a small weighted network.
+- A weighted edge counts as two tests. With memberships, with strata or without, every pair of items counts as one, even a pair that shares nothing.
+- A node's only edge doesn't always survive. Only its other end can speak for it, or preserving connectivity keeps it as a connector.
+- A repeated edge and an edge from a node to itself are both refused.
+- Rounding decides whether an edge that's exactly on the threshold passes. It can also split a tie, and so rank the lighter edge first.
+- P-values below about 1e-323 aren't told apart. They're all 0, so they rank by weight, and pass even a threshold of 0.
+- A weight is a 64-bit float. From Python, 2^53 + 1 comes back as 2^53, with no warning.
+- No network is refused for its size. A call takes memory until there's none.
