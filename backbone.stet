@@ -10,6 +10,7 @@ import ./core/curve
 import ./core/disparity
 import ./core/forest { Split }
 import ./core/links { Link, NodeId }
+import ./core/margins { Margins, StratumId }
 import ./core/names { Names }
 import ./core/pieces
 import ./core/ranking { RankedLink, rank }
@@ -41,6 +42,9 @@ pub data Survivor {
   adjusted_p_value: F64,
   // True if the edge didn't pass the threshold, and was kept only to preserve connectivity.
   is_connector: Bool,
+  // The number of groups that chance would have the two items share, on average. A weighted edge
+  // has none.
+  expected_shared: F64? = none,
 }
 
 // A network whose edges have been scored.
@@ -48,6 +52,8 @@ pub type Network {
   nodes: Names,
   // The most surprising link comes first.
   ranked: List<RankedLink>,
+  // Only a network of memberships has these.
+  margins: Margins?,
 }
   claim every ranked in @ranked { max(ranked.link.source, ranked.link.target) < @nodes.count() }
   claim every ranked in @ranked { 0.0 <= ranked.adjusted_p_value <= 1.0 }
@@ -99,7 +105,7 @@ export fn Network.from_edges(
 
   // An edge may pass at either end, so it has two chances to be a fluke.
   family = Family { candidates: found.size, tests_per_candidate: 2 }
-  Network { nodes, ranked: rank(found, p_values, family, correction) }
+  Network { nodes, ranked: rank(found, p_values, family, correction), margins: none }
 }
 
 // Joins each pair of items that share a group, and scores the pairs with the hypergeometric test.
@@ -129,12 +135,14 @@ export fn Network.from_memberships(
   var found = members.to_links()
   proof roster.links_match_memberships(members, memberships, found)
   links.sort_heaviest_first(edit found)
-  p_values = found.map(link => members.p_value(link))
+  chance = Margins.new(members.groups_of, List.filled(members.groups.count(), StratumId(0)))
+  p_values = chance.p_values(found)
 
   // Any pair could have come to share a group by chance, so those that share none count too.
   item_count = members.items.count()
   family = Family { candidates: item_count * (item_count - 1) / 2, tests_per_candidate: 1 }
-  Network { nodes: members.items, ranked: rank(found, p_values, family, correction) }
+  ranked = rank(found, p_values, family, correction)
+  Network { nodes: members.items, ranked, margins: chance }
 }
 
 export fn Network.node_count(self) -> Int {
@@ -144,6 +152,12 @@ export fn Network.node_count(self) -> Int {
 }
 
 export fn Network.edge_count(self) -> Int { @ranked.size }
+
+// Memberships without strata have one stratum. Weighted edges, and no memberships, have 0.
+export fn Network.stratum_count(self) -> Int { @margins?.stratum_count() else 0 }
+
+// Returns the number of groups that are alone in their strata, and so can show nothing.
+export fn Network.lone_group_count(self) -> Int { @margins?.lone_group_count() else 0 }
 
 // Returns the edges whose adjusted p-value is at most the threshold, most surprising first. A
 // threshold of 1 returns every edge.
@@ -175,6 +189,7 @@ fn Network.survivor(self, ranked: RankedLink, threshold: Threshold) -> Survivor 
     p_value: ranked.p_value,
     adjusted_p_value: ranked.adjusted_p_value,
     is_connector: not ranked.passes(threshold),
+    expected_shared: @margins?.expected_shared(ranked.link),
   }
 }
 

@@ -19,6 +19,8 @@ pub fn Picks.most(self) -> Int { min(@first, @second) }
 // Whether the items would share the same number of groups whichever they picked.
 pub fn Picks.is_forced(self) -> Bool { @fewest() == @most() }
 
+pub fn Picks.mean(self) -> F64 { F64(@first) * F64(@second) / F64(@groups) }
+
 fn Picks.likeliest(self) -> Int { Int(i128(@first + 1) * (@second + 1) / (@groups + 2)) }
 
 // Returns the probability of sharing at least this many groups.

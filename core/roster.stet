@@ -1,5 +1,4 @@
 // Turns the user's memberships into links between items.
-import ./hypergeometric { Picks }
 import ./links { Link, NodeId }
 import ./names { Names }
 import ./overlaps
@@ -9,9 +8,9 @@ pub data Membership { item: Text, group: Text }
 
 pub type Roster {
   pub readonly items: Names,
-  groups: Names,
+  pub readonly groups: Names,
   // Each item's groups.
-  groups_of: List<List<NodeId>>,
+  pub readonly groups_of: List<List<NodeId>>,
 }
   claim @groups_of.size == @items.count()
   claim every joined in @groups_of { overlaps.is_ascending(joined) }
@@ -67,17 +66,6 @@ pub fn Roster.to_links(self) -> List<Link> {
 
   overlaps.find_all(@groups_of, @groups.count())
     .map(pair => Link { source: pair.first, target: pair.second, weight: F64(pair.shared) })
-}
-
-// Returns the p-value of one of this roster's links.
-pub fn Roster.p_value(self, link: Link) -> F64 {
-  picks = Picks {
-    groups: @groups.count(),
-    first: @groups_of[link.source].size,
-    second: @groups_of[link.target].size,
-  }
-
-  picks.p_value(link.weight.to_int() else panic("the weight of a roster's link is a count"))
 }
 
 // The rest of this file is only for proofs.

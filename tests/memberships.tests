@@ -45,6 +45,13 @@ test "with no items, or one, there are no edges" {
   expect Network.from_memberships(clubs(["chess: ann"])).edge_count() == 0
 }
 
+test "all groups are one stratum, if there are any" {
+  (lines, counts): (List<Str>, (Int, Int)) =
+    each(([], (0, 0)), (["chess: ann bo"], (1, 1)), (["chess: ann bo", "golf: cy"], (1, 0)))
+  network = Network.from_memberships(clubs(lines))
+  expect (network.stratum_count(), network.lone_group_count()) == counts
+}
+
 test "counts, p-values and survivors are the textbook's" (
   draws: List<(Node, Node)>,
   correction: Correction,
@@ -69,6 +76,7 @@ test "counts, p-values and survivors are the textbook's" (
       kept = all.first_where(kept => kept.source == first and kept.target == second)
         else panic("{first}-{second} is missing")
       expect kept.weight == F64(shared) and model.is_close(kept.p_value, p_value)
+      expect kept.expected_shared == F64(of_first.size * of_second.size) / F64(group_count)
     }
   }
 

@@ -17,6 +17,12 @@ test "an edge that's exactly on the threshold survives" {
 
 test "an empty network has no survivors" { expect Network.from_edges([]).survivors(1.0).is_empty() }
 
+test "weighted edges have no strata, and no expected number of groups" {
+  network = Network.from_edges(roads())
+  expect network.stratum_count() == 0 and network.lone_group_count() == 0
+  expect network.survivors(1.0).all(kept => kept.expected_shared is none)
+}
+
 test "a weight of 0 is no edge, even on a matrix's diagonal" {
   network = Network.from_edges([edge("a", "a", 0.0), edge("a", "b", 2.0), edge("a", "c", -0.0)])
   expect network.node_count() == 3

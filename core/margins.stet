@@ -1,0 +1,107 @@
+// All that chance keeps as it really was: how many groups each stratum has, and how many of those
+// each item joined.
+import ./convolution
+import ./hypergeometric { Picks }
+import ./links { Link, NodeId }
+
+// Strata are numbered from 0, with no gaps.
+pub type StratumId = u32
+
+type Tally { stratum: StratumId, joined: u32 }
+
+pub type Margins {
+  stratum_sizes: List<Size>,
+  // Each item has a tally for each stratum that it's in, in ascending order.
+  tallies: List<Tally>,
+  // Where each item's tallies begin, and then where the last one's end.
+  starts: List<Size>,
+}
+
+// Takes each item's groups, and each group's stratum.
+pub fn Margins.new(groups_of: [List<NodeId>], stratum_of: [StratumId]) -> Margins {
+  var stratum_sizes = List<Size>()
+  for stratum in stratum_of {
+    stratum_sizes.grow_to(Int(stratum) + 1, 0)
+    stratum_sizes[stratum] += 1
+  }
+
+  var tallies = List<Tally>(), starts: List<Size> = [0], strata = List<StratumId>()
+  for groups in groups_of {
+    strata.clear()
+    for group in groups { strata.push(stratum_of[group]) }
+    strata.sort()
+    for at, stratum in strata {
+      if at == 0 or strata[at - 1] != stratum { tallies.push(Tally { stratum, joined: 0 }) }
+      tallies[tallies.size - 1].joined += 1
+    }
+
+    starts.push(tallies.size)
+  }
+
+  Margins { stratum_sizes, tallies, starts }
+}
+
+fn Margins.tallies_of(self, item: Int) -> [Tally] { @tallies[@starts[item]..@starts[item + 1]] }
+
+pub fn Margins.stratum_count(self) -> Int { @stratum_sizes.size }
+
+pub fn Margins.lone_group_count(self) -> Int { @stratum_sizes.count(size => size == 1) }
+
+// Returns the p-value of each link, whose weight is the number of groups that its items share.
+pub fn Margins.p_values(self, found: [Link]) -> List<F64> {
+  // This gives the same answers sooner, so that those who don't use strata don't pay for them.
+  if @stratum_count() == 1 {
+    return found.map(
+      link => @picks(@tallies[link.source], @tallies[link.target]).p_value(shared(link))
+    )
+  }
+
+  var strata = List<Picks>()
+  found.map(link => {
+    strata.clear()
+    @each_common_stratum(link, picks => strata.push(picks))
+    convolution.p_value(strata, shared(link))
+  })
+}
+
+fn shared(link: Link) -> Int {
+  link.weight.to_int() else panic("the weight of a roster's link is a count")
+}
+
+// Returns the number of groups that chance would have a link's items share, on average.
+pub fn Margins.expected_shared(self, link: Link) -> F64 {
+  var expected = 0.0
+  @each_common_stratum(link, picks => { expected += picks.mean() })
+  expected
+}
+
+// Visits the strata that both of a link's items are in. They can share nothing in the others.
+fn Margins.each_common_stratum(self, link: Link, visit: fn(Picks)) {
+  first = @tallies_of(link.source)
+  second = @tallies_of(link.target)
+  var first_at = 0, second_at = 0
+  while first_at < first.size and second_at < second.size {
+    (ours, theirs) = (first[first_at], second[second_at])
+    if ours.stratum < theirs.stratum {
+      first_at += count_before(first[first_at..], theirs.stratum)
+    } else if theirs.stratum < ours.stratum {
+      second_at += count_before(second[second_at..], ours.stratum)
+    } else {
+      visit(@picks(ours, theirs))
+      first_at += 1
+      second_at += 1
+    }
+  }
+}
+
+fn Margins.picks(self, first: Tally, second: Tally) -> Picks {
+  Picks { groups: @stratum_sizes[first.stratum], first: first.joined, second: second.joined }
+}
+
+// The search widens as it goes. The answer is usually small, but an item that's in a million strata
+// mustn't be read through for each of its partners.
+fn count_before(sorted: [Tally], stratum: StratumId) -> Int {
+  var end = 1
+  while end < sorted.size and sorted[end].stratum < stratum { end *= 2 }
+  sorted.first_items(end).partition_point(tally => tally.stratum < stratum)
+}
