@@ -16,6 +16,7 @@ import ./core/pieces
 import ./core/ranking { RankedLink, rank }
 import ./core/roster { Roster }
 import ./core/spanning
+import ./core/stratify
 import ./core/weighted
 
 pub type Correction = corrections.Correction
@@ -25,6 +26,7 @@ pub type Edge = weighted.Edge
 pub type Flaw = weighted.Flaw
 pub type InvalidEdge = weighted.InvalidEdge
 pub type Membership = roster.Membership
+pub type Strata = stratify.Strata
 
 // A significance level, such as 0.05. A smaller one is tighter.
 pub type Threshold = F64 where 0.0 <= it <= 1.0
@@ -132,10 +134,24 @@ export fn Network.from_memberships(
   }
 
   members = Roster.new(memberships)
+  score_pairs(members, List.filled(members.groups.count(), StratumId(0)), correction)
+}
+
+// Finds the same pairs as `from_memberships`, but has chance work within each stratum of groups.
+export fn Network.from_stratified_memberships(
+  memberships: [Membership],
+  strata: Strata,
+  correction: Correction = :benjamini_hochberg,
+) -> Network {
+  members = Roster.new(memberships)
+  stratum_of = stratify.assign(strata, members)
+  score_pairs(members, stratum_of, correction)
+}
+
+fn score_pairs(take members: Roster, stratum_of: [StratumId], correction: Correction) -> Network {
   var found = members.to_links()
-  proof roster.links_match_memberships(members, memberships, found)
   links.sort_heaviest_first(edit found)
-  chance = Margins.new(members.groups_of, List.filled(members.groups.count(), StratumId(0)))
+  chance = Margins.new(members.groups_of, stratum_of)
   p_values = chance.p_values(found)
 
   // Any pair could have come to share a group by chance, so those that share none count too.

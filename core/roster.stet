@@ -68,6 +68,16 @@ pub fn Roster.to_links(self) -> List<Link> {
     .map(pair => Link { source: pair.first, target: pair.second, weight: F64(pair.shared) })
 }
 
+// Returns the number of different members that each group has.
+pub fn Roster.group_sizes(self) -> List<Int> {
+  var sizes = List.filled(@groups.count(), 0)
+  for joined in @groups_of {
+    for group in joined { sizes[group] += 1 }
+  }
+
+  sizes
+}
+
 // The rest of this file is only for proofs.
 
 pub spec fn is_an_item(name: Str, memberships: [Membership]) -> Bool {

@@ -1,0 +1,74 @@
+import backbone { Membership, Network, Survivor }
+import random
+import ./model
+import ./samples { clubs, routes }
+
+const eight_groups = [
+  "1: a b", "2: a b", "3: c d", "4: c d", "5: a b c", "6: a b d", "7: a c d", "8: a b c d",
+]
+
+fn by_size(memberships: [Membership]) -> Network {
+  Network.from_stratified_memberships(memberships, :by_size)
+}
+
+fn counts(network: Network) -> (Int, Int) { (network.stratum_count(), network.lone_group_count()) }
+
+fn check_pair(kept: Survivor, weight: F64, p_value: F64, expected: F64) {
+  expect kept.weight == weight and model.is_close(kept.p_value, p_value)
+  expect kept.expected_shared is some(mean) and model.is_close(mean, expected)
+  if p_value == 1.0 { expect kept.p_value == 1.0 }
+}
+
+test "by size, meeting in the big groups is no evidence" {
+  plain = Network.from_memberships(clubs(eight_groups))
+  expect counts(plain) == (1, 0) and routes(plain.survivors(1.0)[..1]) == "a-b"
+  check_pair(plain.survivors(1.0)[0], 5.0, 3.0 / 28.0, 15.0 / 4.0)
+
+  network = by_size(clubs(eight_groups))
+  all = network.survivors(1.0)
+  expect counts(network) == (3, 1) and routes(all) == "a-b c-d a-c a-d b-c b-d"
+  check_pair(all[0], 5.0, 1.0 / 6.0, 4.0)
+  check_pair(all[1], 4.0, 7.0 / 18.0, 10.0 / 3.0)
+  for kept in all[2..4] { check_pair(kept, 3.0, 1.0, 4.0) }
+  for kept in all[4..] { check_pair(kept, 2.0, 1.0, 10.0 / 3.0) }
+}
+
+test "a repeated membership doesn't add to a group's size" {
+  network = by_size(clubs(eight_groups) + clubs(["1: a"]))
+  expect counts(network) == (3, 1)
+  expect network.survivors(1.0) == by_size(clubs(eight_groups)).survivors(1.0)
+}
+
+test "the only group of its size adds to the weights, and not to the evidence" {
+  before = by_size(clubs(eight_groups)).survivors(1.0)
+  network = by_size(clubs(eight_groups[..7]))
+  expect counts(network) == (2, 0) and routes(network.survivors(1.0)) == routes(before)
+  for at, kept in network.survivors(1.0) {
+    expected = before[at].expected_shared else panic("these are memberships")
+    check_pair(kept, before[at].weight - 1.0, before[at].p_value, expected - 1.0)
+    expect kept.p_value == before[at].p_value
+  }
+}
+
+test "no memberships have no strata" { expect counts(by_size([])) == (0, 0) }
+
+// Fills 3,000 baskets of very uneven size at random from 300 items.
+fn uneven_baskets(seed: Int) -> List<Membership> {
+  var rng = random.new(seed), memberships = List<Membership>()
+  for basket in 0..3000 {
+    size = (2.0 / rng.float()).floor().to_int_clamped(2, 250)
+    var items = Set<Int>()
+    while items.size < size { items.add(rng.below(300)) }
+    for item in items {
+      memberships.push(Membership { item: "{item}", group: "{basket}" })
+    }
+  }
+
+  memberships
+}
+
+test "random baskets of uneven size fool the plain test, and not the one by size" {
+  memberships = uneven_baskets(1)
+  expect Network.from_memberships(memberships).survivors(0.05).size > 44_000
+  expect by_size(memberships).survivors(0.05).is_empty()
+}
