@@ -9,6 +9,7 @@ import ./core/corrections { Family }
 import ./core/curve
 import ./core/disparity
 import ./core/forest { Split }
+import ./core/labels
 import ./core/links { Link, NodeId }
 import ./core/margins { Margins, StratumId }
 import ./core/names { Names }
@@ -24,7 +25,10 @@ pub type CurvePoint = curve.CurvePoint
 pub type Direction = links.Direction
 pub type Edge = weighted.Edge
 pub type Flaw = weighted.Flaw
+pub type GroupLabel = labels.GroupLabel
 pub type InvalidEdge = weighted.InvalidEdge
+pub type InvalidLabels = labels.InvalidLabels
+pub type LabelFlaw = labels.LabelFlaw
 pub type Membership = roster.Membership
 pub type Strata = stratify.Strata
 
@@ -142,7 +146,7 @@ export fn Network.from_stratified_memberships(
   memberships: [Membership],
   strata: Strata,
   correction: Correction = :benjamini_hochberg,
-) -> Network {
+) -> Network fails InvalidLabels {
   members = Roster.new(memberships)
   stratum_of = stratify.assign(strata, members)
   score_pairs(members, stratum_of, correction)

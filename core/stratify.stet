@@ -1,4 +1,5 @@
 // Sorts groups into strata, so that chance compares each group only with those like it.
+import ./labels { GroupLabel, InvalidLabels }
 import ./margins { StratumId }
 import ./roster { Roster }
 
@@ -6,11 +7,21 @@ import ./roster { Roster }
 pub type Strata =
   // Those with exactly the same number of different members.
   | by_size
+  // Those with the same label. Every group needs exactly one.
+  | by_label(List<GroupLabel>)
+  // Those with the same label and the same size.
+  | by_both(List<GroupLabel>)
 
 // Returns the stratum of each of the roster's groups.
-pub fn assign(strata: Strata, members: Roster) -> List<StratumId> {
+pub fn assign(strata: Strata, members: Roster) -> List<StratumId> fails InvalidLabels {
   match strata {
     :by_size => numbered(members.group_sizes())
+    :by_label(given) => numbered(labels.of_groups(given, members.groups))
+    :by_both(given) => {
+      label_of = labels.of_groups(given, members.groups)
+      size_of = members.group_sizes()
+      numbered(List.filled_by(label_of.size, group => (label_of[group], size_of[group])))
+    }
   }
 }
 

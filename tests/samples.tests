@@ -1,5 +1,5 @@
 // Inputs that several test files share.
-import backbone { Correction, Edge, Membership, Network, Survivor }
+import backbone { Correction, Edge, GroupLabel, Membership, Network, Survivor }
 
 pub fn edge(source: Str, target: Str, weight: F64) -> Edge { Edge { source, target, weight } }
 
@@ -47,6 +47,13 @@ pub fn clubs(lines: [Str]) -> List<Membership> {
     (members else panic("a line needs a colon")).words().map(item => Membership { item, group })
   })
 }
+
+// Reads labels such as "indoor: chess darts".
+pub fn labelled(lines: [Str]) -> List<GroupLabel> {
+  clubs(lines).map(read => GroupLabel { group: read.item, label: read.group })
+}
+
+pub const two_stores = ["1: a b", "2: a b", "3: c", "4: c", "5: a b", "6: a", "7: b", "8: c"]
 
 pub type Input = undirected | directed | memberships
 

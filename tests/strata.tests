@@ -1,7 +1,7 @@
-import backbone { Membership, Network, Survivor }
+import backbone { GroupLabel, Membership, Network, Strata, Survivor }
 import random
 import ./model
-import ./samples { clubs, routes }
+import ./samples { clubs, labelled, routes, two_stores }
 
 const eight_groups = [
   "1: a b", "2: a b", "3: c d", "4: c d", "5: a b c", "6: a b d", "7: a c d", "8: a b c d",
@@ -51,6 +51,64 @@ test "the only group of its size adds to the weights, and not to the evidence" {
 }
 
 test "no memberships have no strata" { expect counts(by_size([])) == (0, 0) }
+
+test "by label and by both, each stratum has its own chances" {
+  labels = labelled(["x: 1 3 5 7", "y: 2 4 6 8"])
+  by_label = Network.from_stratified_memberships(clubs(eight_groups), :by_label(labels))
+  best = by_label.survivors(1.0)[..2]
+  expect routes(best) == "a-b c-d"
+  expect model.is_close(best[0].p_value, 0.125) and model.is_close(best[1].p_value, 0.25)
+
+  by_both = Network.from_stratified_memberships(clubs(eight_groups), :by_both(labels))
+  kept = by_both.survivors(0.8, preserve_connectivity: true)
+  expect counts(by_both) == (5, 2) and routes(kept) == "a-b c-d a-c"
+  expect kept.map(edge => edge.is_connector) == [false, false, true]
+  for edge in kept[..2] {
+    expect model.is_close(edge.p_value, 0.25) and model.is_close(edge.adjusted_p_value, 0.75)
+  }
+}
+
+test "the correction still counts every pair of items" {
+  strata: Strata = :by_label(labelled(["x: 1 2 3 4", "y: 5 6 7 8"]))
+  all = Network.from_stratified_memberships(clubs(two_stores), strata).survivors(1.0)
+  expect routes(all) == "a-b" and model.is_close(all[0].adjusted_p_value, 0.75)
+  check_pair(all[0], 3.0, 0.25, 2.0)
+  check_pair(Network.from_memberships(clubs(two_stores)).survivors(1.0)[0], 3.0, 17.0 / 70.0, 2.0)
+}
+
+// Labels the first half of the groups one way, and the second half another.
+fn halves(group_count: Int, first: Str, second: Str) -> Strata {
+  :by_label(List.filled_by(group_count, at => GroupLabel {
+    group: "{at}",
+    label: if at < group_count / 2 { first } else { second },
+  }))
+}
+
+// Puts a and b in the chosen groups, and c in the others.
+fn pair_in(group_count: Int, is_chosen: fn(Int) -> Bool) -> List<Membership> {
+  List
+    .filled_by(group_count, at => at)
+    .flat_map(at => clubs([if is_chosen(at) { "{at}: a b" } else { "{at}: c" }]))
+}
+
+test "two items that are in all of one stratum are no surprise" {
+  memberships = pair_in(40, at => at < 20)
+  plain = Network.from_memberships(memberships).survivors(0.05)
+  expect routes(plain) == "a-b"
+  check_pair(plain[0], 20.0, 7.254444552e-12, 10.0)
+
+  network = Network.from_stratified_memberships(memberships, halves(40, "old", "new"))
+  joined = network.survivors(0.05, preserve_connectivity: true)
+  expect network.survivors(0.05).is_empty() and routes(joined) == "a-b" and joined[0].is_connector
+  check_pair(joined[0], 20.0, 1.0, 20.0)
+}
+
+test "a tiny p-value keeps its digits" {
+  memberships = pair_in(400, at => at % 2 == 1)
+  all = Network.from_stratified_memberships(memberships, halves(400, "x", "y")).survivors(1.0)
+  expect routes(all) == "a-b"
+  check_pair(all[0], 200.0, 1.219655950e-118, 100.0)
+}
 
 // Fills 3,000 baskets of very uneven size at random from 300 items.
 fn uneven_baskets(seed: Int) -> List<Membership> {
