@@ -2,7 +2,7 @@
 import backbone { Correction, Edge, Membership, Network, Survivor }
 import random
 import ./model
-import ./samples { edge, odd_thresholds }
+import ./samples { Sorting, edge, odd_thresholds }
 
 type NodeCount = Int where 10 <= it <= 100
 
@@ -41,6 +41,10 @@ fn Shape.edges(self, weights: Weights, is_directed: Bool) -> List<Edge> {
   }
 
   edges
+}
+
+fn Shape.memberships(self) -> List<Membership> {
+  @pairs(50).map(((item, group)) => Membership { item: "{item}", group: "{group}" })
 }
 
 // Checks all that follows from the p-values. `tested` has one for each candidate edge.
@@ -93,8 +97,7 @@ test "a larger weighted network agrees with the models" (
 }
 
 test "larger memberships agree with the models" (shape: Shape, correction: Correction) {
-  memberships =
-    shape.pairs(50).map(((item, group)) => Membership { item: "{item}", group: "{group}" })
+  memberships = shape.memberships()
   items = Set.of(memberships.map(given => given.item)).keys().sorted()
   group_count = Set.of(memberships.map(given => given.group)).size
   groups_of = items.map(item => model.groups_of(memberships, item))
@@ -117,6 +120,91 @@ test "larger memberships agree with the models" (shape: Shape, correction: Corre
 
   expect network.node_count() == items.size and network.edge_count() == linked
   check_network(network, tested, correction, false)
+}
+
+test "larger memberships in strata agree with the models" (
+  shape: Shape,
+  sorting: Sorting,
+  correction: Correction,
+) {
+  memberships = shape.memberships()
+  items = Set.of(memberships.map(given => given.item)).keys().sorted()
+  groups_of = items.map(item => model.groups_of(memberships, item))
+  strata = model.strata_of(memberships, sorting.strata())
+  network = Network.from_stratified_memberships(memberships, sorting.strata(), correction)
+  found = Map.of(network.survivors(1.0), kept => ((kept.source, kept.target), kept))
+
+  var tested = List<F64>(), linked = 0
+  for second, of_second in groups_of {
+    for first, of_first in groups_of[..second] {
+      shared = of_first.intersection(of_second).size
+      if shared == 0 {
+        tested.push(1.0)
+        continue
+      }
+
+      linked += 1
+      kept = found[(items[first], items[second])]
+      chances = model.sharing_chances(strata, of_first, of_second)
+      tested.push(chances[shared..].sum())
+      expect kept.weight == F64(shared) and model.is_close(kept.p_value, chances[shared..].sum())
+      if chances[..shared].sum() == 0.0 { expect kept.p_value == 1.0 }
+
+      mean = List.filled_by(chances.size, count => F64(count) * chances[count]).sum()
+      expect kept.expected_shared is some(expected) and model.is_close(expected, mean)
+    }
+  }
+
+  expect network.node_count() == items.size and network.edge_count() == linked
+  expect network.stratum_count() == strata.size
+  expect network.lone_group_count() == strata.count(groups => groups.size == 1)
+  check_network(network, tested, correction, false)
+}
+
+test "taking out a group that's alone in its stratum changes no p-value by a bit" (
+  shape: Shape,
+  sorting: Sorting,
+) {
+  memberships = shape.memberships()
+  all = Network.from_stratified_memberships(memberships, sorting.strata()).survivors(1.0)
+  before = Map.of(all, kept => ((kept.source, kept.target), kept.p_value))
+  for groups in model.strata_of(memberships, sorting.strata()).filter(groups => groups.size == 1) {
+    rest = memberships.filter(given => not groups.has(given.group))
+    for kept in Network.from_stratified_memberships(rest, sorting.strata()).survivors(1.0) {
+      expect kept.p_value == before[(kept.source, kept.target)]
+    }
+  }
+}
+
+test "one stratum gives exactly the answers of no strata, even beside a lone group" (
+  shape: Shape,
+  correction: Correction,
+) {
+  memberships = shape.memberships()
+  labels = Sorting { likeness: :label, label_count: 1 }.labels()
+  plain = Network.from_memberships(memberships, correction)
+  network = Network.from_stratified_memberships(memberships, :by_label(labels), correction)
+  expect network.survivors(1.0) == plain.survivors(1.0) and network.curve() == plain.curve()
+
+  // This one has two strata, and so is scored by other code.
+  with_lone = Network.from_stratified_memberships(
+    memberships + samples.clubs(["lone: 0 1 2 3 new"]),
+    :by_label(labels + samples.labelled(["rare: lone"])),
+  )
+  after = Map.of(with_lone.survivors(1.0), kept => ((kept.source, kept.target), kept.p_value))
+  for kept in plain.survivors(1.0) { expect after[(kept.source, kept.target)] == kept.p_value }
+}
+
+test "neither the order of the memberships nor that of the labels makes a difference" (
+  shape: Shape,
+  sorting: Sorting,
+) {
+  var rng = random.new(shape.seed), memberships = shape.memberships(), labels = sorting.labels()
+  before = Network.from_stratified_memberships(memberships, sorting.strata())
+  rng.shuffle(edit memberships)
+  rng.shuffle(edit labels)
+  after = Network.from_stratified_memberships(memberships, sorting.likeness.strata(labels))
+  expect after.survivors(1.0) == before.survivors(1.0)
 }
 
 // Most of the edges are so light that thousands of the others pass.

@@ -1,5 +1,5 @@
 // Slow, plain versions of the textbook definitions. They call nothing of the package's.
-import backbone { Correction, Edge, Membership, Survivor }
+import backbone { Correction, Edge, Membership, Strata, Survivor }
 
 pub fn is_close(actual: F64, expected: F64) -> Bool { actual.is_near(expected, expected * 1e-9) }
 
@@ -56,6 +56,42 @@ pub fn hypergeometric(groups: Int, first: Int, second: Int, shared: Int) -> F64 
   }
 
   F64(ways) / F64(choose(groups, second))
+}
+
+// Returns the groups of each stratum.
+pub fn strata_of(memberships: [Membership], strata: Strata) -> List<Set<Text>> {
+  var found = Map<(Text?, Int?), Set<Text>>()
+  for group in Set.of(memberships.map(given => given.group)) {
+    size = Set.of(memberships.filter(given => given.group == group).map(given => given.item)).size
+    likeness: (Text?, Int?) = match strata {
+      :by_size => (none, size)
+      :by_label(labels) => (labels.first_where(given => given.group == group)?.label, none)
+      :by_both(labels) => (labels.first_where(given => given.group == group)?.label, size)
+    }
+
+    found.get_or_insert(likeness, Set()).add(group)
+  }
+
+  found.values()
+}
+
+// Returns the chance that items with these groups would share 0 groups, 1 group, and so on.
+pub fn sharing_chances(strata: [Set<Text>], first: Set<Text>, second: Set<Text>) -> List<F64> {
+  var chances: List<F64> = [1.0]
+  for groups in strata {
+    (in_first, in_second) = (first.intersection(groups).size, second.intersection(groups).size)
+    var next = List.filled(chances.size + in_second, 0.0)
+    for count in 0..=in_second {
+      ways = choose(in_first, count) * choose(groups.size - in_first, in_second - count)
+      for total, chance in chances {
+        next[total + count] += chance * F64(ways) / F64(choose(groups.size, in_second))
+      }
+    }
+
+    chances = next
+  }
+
+  chances
 }
 
 fn choose(total: Int, picked: Int) -> Int {

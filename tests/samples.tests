@@ -1,5 +1,5 @@
 // Inputs that several test files share.
-import backbone { Correction, Edge, GroupLabel, Membership, Network, Survivor }
+import backbone { Correction, Edge, GroupLabel, Membership, Network, Strata, Survivor }
 
 pub fn edge(source: Str, target: Str, weight: F64) -> Edge { Edge { source, target, weight } }
 
@@ -55,20 +55,38 @@ pub fn labelled(lines: [Str]) -> List<GroupLabel> {
 
 pub const two_stores = ["1: a b", "2: a b", "3: c", "4: c", "5: a b", "6: a", "7: b", "8: c"]
 
-pub type Input = undirected | directed | memberships
+pub type Likeness = size | label | both
+
+// Generated values that describe strata for the groups named from 0 to 49.
+pub data Sorting { likeness: Likeness, label_count: Int where 1 <= it <= 12 }
+
+pub fn Sorting.labels(self) -> List<GroupLabel> {
+  List.filled_by(50, group => GroupLabel { group: "{group}", label: "{group % @label_count}" })
+}
+
+pub fn Likeness.strata(self, take labels: List<GroupLabel>) -> Strata {
+  match self {
+    :size => :by_size
+    :label => :by_label(labels)
+    :both => :by_both(labels)
+  }
+}
+
+pub fn Sorting.strata(self) -> Strata { @likeness.strata(@labels()) }
+
+pub type Input = undirected | directed | memberships | stratified(Sorting)
 
 // Generated values that describe a network of any kind.
 pub data Recipe { input: Input, draws: List<(Node, Node, u16)>, correction: Correction }
 
 pub fn Recipe.network(self) -> Network {
+  memberships = @draws.map(((item, group, _)) => Membership { item: "{item}", group: "{group}" })
   match @input {
     :undirected => Network.from_edges(edges_from(@draws, false), @correction)
     :directed => Network.from_edges(edges_from(@draws, true), @correction, :directed)
-    :memberships => {
-      memberships =
-        @draws.map(((item, group, _)) => Membership { item: "{item}", group: "{group}" })
-      Network.from_memberships(memberships, @correction)
-    }
+    :memberships => Network.from_memberships(memberships, @correction)
+    :stratified(sorting) =>
+      Network.from_stratified_memberships(memberships, sorting.strata(), @correction)
   }
 }
 
