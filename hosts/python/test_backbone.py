@@ -3,8 +3,10 @@
 import math
 import random
 import unittest
+from fractions import Fraction
 
 from stet_backbone import Correction, Edge, InvalidArgument, InvalidEdge, Membership, Network
+from stet_backbone import GroupLabel, InvalidLabels, LabelFlaw, Strata
 
 
 class BackboneTest(unittest.TestCase):
@@ -14,6 +16,7 @@ class BackboneTest(unittest.TestCase):
             kept = network.survivors(0.05, preserve_connectivity=True)
             self.assertEqual([Edge(e.source, e.target, e.weight) for e in kept], edges)
             self.assertEqual([e.is_connector for e in kept], [False, True])
+            self.assertEqual([e.expected_shared for e in kept], [None, None])
             self.assertEqual([point.edges for point in network.curve()], [0, 1, 2])
 
     def test_bad_input_is_refused(self):
@@ -46,3 +49,50 @@ class BackboneTest(unittest.TestCase):
             self.assertEqual(pair.weight, shared)
             self.assertAlmostEqual(pair.p_value / p_value, 1, places=13)
             self.assertAlmostEqual(pair.adjusted_p_value / adjusted, 1, places=13)
+
+    def test_bad_labels_are_refused(self):
+        labels = [GroupLabel("1", "x"), GroupLabel("1", "y")]
+        for given, flaw in [([], LabelFlaw.no_label), (labels, LabelFlaw.several_labels)]:
+            with self.assertRaisesRegex(InvalidLabels, 'the group "1" has') as refusal:
+                Network.from_stratified_memberships([Membership("a", "1")], Strata.by_label(given))
+            self.assertEqual((refusal.exception.group, refusal.exception.flaw), ("1", flaw))
+
+    def test_strata_match_exact_arithmetic(self):
+        rng = random.Random(2)
+        groups_of = {str(item): set(rng.sample(range(1000), rng.randint(1, 1000))) for item in range(6)}
+        groups_of |= {f"first {size}": set(range(size)) for size in [1, 30, 300, 490, 500, 1000]}
+        memberships = [Membership(item, str(g)) for item, groups in groups_of.items() for g in groups]
+        labels = [GroupLabel(str(g), str(g % 3)) for g in range(1000)]
+        size_of = [sum(g in groups for groups in groups_of.values()) for g in range(1000)]
+
+        for choice, key in [
+            (Strata.by_size, lambda g: size_of[g]),
+            (Strata.by_label(labels), lambda g: g % 3),
+            (Strata.by_both(labels), lambda g: (g % 3, size_of[g])),
+        ]:
+            strata = [{g for g in range(1000) if key(g) == k} for k in set(map(key, range(1000)))]
+            network = Network.from_stratified_memberships(memberships, choice)
+            self.assertEqual(network.stratum_count(), len(strata))
+            self.assertEqual(network.lone_group_count(), sum(len(groups) == 1 for groups in strata))
+            for pair in network.survivors(1):
+                first, second = groups_of[pair.source], groups_of[pair.target]
+                ways = ways_to_share(strata, first, second)
+                p_value = Fraction(sum(ways[len(first & second) :]), sum(ways))
+                mean = Fraction(sum(count * n for count, n in enumerate(ways)), sum(ways))
+                self.assertEqual(pair.weight, len(first & second))
+                self.assertAlmostEqual(pair.p_value / p_value, 1, places=12)
+                self.assertAlmostEqual(pair.expected_shared / mean, 1, places=12)
+
+
+def ways_to_share(strata, first, second):
+    """Counts the second item's ways of picking so as to share 0 groups, 1 group, and so on."""
+    ways = [1]
+    for groups in strata:
+        ours, theirs = len(first & groups), len(second & groups)
+        more = [0] * (len(ways) + min(ours, theirs))
+        for count in range(min(ours, theirs) + 1):
+            here = math.comb(ours, count) * math.comb(len(groups) - ours, theirs - count)
+            for total, before in enumerate(ways):
+                more[total + count] += before * here
+        ways = more
+    return ways
