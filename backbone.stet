@@ -63,6 +63,7 @@ pub type Network {
 }
   claim every ranked in @ranked { max(ranked.link.source, ranked.link.target) < @nodes.count() }
   claim every ranked in @ranked { 0.0 <= ranked.adjusted_p_value <= 1.0 }
+  claim if @margins is some(kept) { kept.item_count() == @nodes.count() }
   claim ranking.is_in_order(@ranked)
   claim ranking.forest_spans(@ranked) and ranking.forest_is_greedy(@ranked)
 
@@ -138,7 +139,8 @@ export fn Network.from_memberships(
   }
 
   members = Roster.new(memberships)
-  score_pairs(members, List.filled(members.groups.count(), StratumId(0)), correction)
+  stratum_of = List.filled(members.groups.count(), StratumId(0))
+  score_pairs(memberships, members, stratum_of, correction)
 }
 
 // Finds the same pairs as `from_memberships`, but has chance work within each stratum of groups.
@@ -147,13 +149,29 @@ export fn Network.from_stratified_memberships(
   strata: Strata,
   correction: Correction = :benjamini_hochberg,
 ) -> Network fails InvalidLabels {
+  claim if succeeds { result.has_pairs_of(memberships) }
+
   members = Roster.new(memberships)
   stratum_of = stratify.assign(strata, members)
-  score_pairs(members, stratum_of, correction)
+  score_pairs(memberships, members, stratum_of, correction)
 }
 
-fn score_pairs(take members: Roster, stratum_of: [StratumId], correction: Correction) -> Network {
+// The memberships themselves are only for the proofs.
+fn score_pairs(
+  memberships: [Membership],
+  take members: Roster,
+  stratum_of: [StratumId],
+  correction: Correction,
+) -> Network {
+  proved require members.holds(memberships)
+  proved require every name: Text {
+    members.items.all().has(name) == roster.is_an_item(name, memberships)
+  }
+
+  claim result.has_pairs_of(memberships)
+
   var found = members.to_links()
+  proof roster.links_match_memberships(members, memberships, found)
   links.sort_heaviest_first(edit found)
   chance = Margins.new(members.groups_of, stratum_of)
   p_values = chance.p_values(found)
@@ -163,6 +181,22 @@ fn score_pairs(take members: Roster, stratum_of: [StratumId], correction: Correc
   family = Family { candidates: item_count * (item_count - 1) / 2, tests_per_candidate: 1 }
   ranked = rank(found, p_values, family, correction)
   Network { nodes: members.items, ranked, margins: chance }
+}
+
+// Whether it has just these items, and each pair that shares a group once, with its exact count.
+spec fn Network.has_pairs_of(self, memberships: [Membership]) -> Bool {
+  (every ranked in @ranked { roster.has_exact_count(ranked.link, @nodes, memberships) })
+    and links.are_distinct(ranking.links_of(@ranked), :undirected)
+    and (every name: Text {
+      @nodes.all().has(name) == roster.is_an_item(name, memberships)
+    })
+    and every a in memberships {
+      every b in memberships {
+        if a.group == b.group and a.item != b.item {
+          any ranked in @ranked { roster.joins(ranked.link, @nodes, a.item, b.item) }
+        }
+      }
+    }
 }
 
 export fn Network.node_count(self) -> Int {
@@ -192,6 +226,8 @@ export fn Network.survivors(
   spec chosen = @ranked.filter(ranked => ranked.is_kept(threshold, preserve_connectivity))
 
   claim identical(result, chosen.map(ranked => @survivor(ranked, threshold)))
+  claim result.count(kept => kept.is_connector)
+    == chosen.count(ranked => not ranked.passes(threshold))
 
   var kept = List<Survivor>()
   for ranked in @ranked {
@@ -202,6 +238,8 @@ export fn Network.survivors(
 }
 
 fn Network.survivor(self, ranked: RankedLink, threshold: Threshold) -> Survivor {
+  proved require max(ranked.link.source, ranked.link.target) < @nodes.count()
+
   Survivor {
     source: @nodes.name(ranked.link.source),
     target: @nodes.name(ranked.link.target),

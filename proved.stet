@@ -1,5 +1,5 @@
 // The package's promises, stated about the calls that a user makes. Users can't import this file.
-import ./backbone { Correction, Direction, Edge, Membership, Network, Survivor, Threshold }
+import ./backbone { Correction, Direction, Edge, Membership, Network, Strata, Survivor, Threshold }
 import ./core/roster
 
 // The same edge with the same weight and scores, which may be a connector in only one of the two.
@@ -9,6 +9,7 @@ spec fn is_same_edge(a: Survivor, b: Survivor) -> Bool {
     and identical(a.weight, b.weight)
     and identical(a.p_value, b.p_value)
     and identical(a.adjusted_p_value, b.adjusted_p_value)
+    and identical(a.expected_shared, b.expected_shared)
 }
 
 spec fn is_as_given(kept: Survivor, given: Edge) -> Bool {
@@ -124,6 +125,45 @@ pub proof fn no_pair_comes_twice(
   }
 }
 
+// Whatever the strata, the pairs are those that share a group, each once and with its exact count.
+pub proof fn strata_keep_the_pairs(
+  memberships: [Membership],
+  strata: Strata,
+  correction: Correction,
+  threshold: Threshold,
+  preserve: Bool,
+) {
+  claim if Network.from_stratified_memberships(memberships, strata, correction) returns network {
+    if network.survivors(1.0) returns all {
+      every a in memberships {
+        every b in memberships {
+          if a.group == b.group and a.item != b.item {
+            any kept in all { joins(kept, a.item, b.item) }
+          }
+        }
+      }
+    }
+  }
+
+  claim if Network.from_stratified_memberships(memberships, strata, correction) returns network {
+    every kept in network.survivors(threshold, preserve) {
+      kept.source != kept.target
+        and roster.share_a_group(memberships, kept.source, kept.target)
+        and roster.is_shared_count(kept.weight, memberships, kept.source, kept.target)
+    }
+  }
+
+  claim if Network.from_stratified_memberships(memberships, strata, correction) returns network {
+    if network.survivors(threshold, preserve) returns kept {
+      backbone.has_no_repeat(kept, :undirected)
+    }
+  }
+
+  if Network.from_stratified_memberships(memberships, strata, correction) returns network {
+    backbone.distinct_by_name(network, :undirected, threshold, preserve)
+  }
+}
+
 pub proof fn passing_edges_survive(network: Network, threshold: Threshold, preserve: Bool) {
   claim if network.survivors(threshold, preserve) returns survivors {
     every edge in network.survivors(1.0) {
@@ -226,6 +266,30 @@ pub proof fn members_stay_connected(
   }
 
   if Network.from_memberships(memberships, correction) returns network {
+    backbone.forest_crosses(network, one_side)
+  }
+}
+
+pub proof fn stratified_members_stay_connected(
+  memberships: [Membership],
+  strata: Strata,
+  correction: Correction,
+  threshold: Threshold,
+  one_side: [Text],
+) {
+  claim if Network.from_stratified_memberships(memberships, strata, correction) returns network {
+    if network.survivors(threshold, preserve_connectivity: true) returns survivors {
+      every a in memberships {
+        every b in memberships {
+          if a.group == b.group and one_side.has(a.item) != one_side.has(b.item) {
+            any kept in survivors { crosses(kept, one_side) }
+          }
+        }
+      }
+    }
+  }
+
+  if Network.from_stratified_memberships(memberships, strata, correction) returns network {
     backbone.forest_crosses(network, one_side)
   }
 }

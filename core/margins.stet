@@ -16,9 +16,15 @@ pub type Margins {
   // Where each item's tallies begin, and then where the last one's end.
   starts: List<Size>,
 }
+  where every tally in tallies {
+    tally.stratum < stratum_sizes.size and tally.joined <= stratum_sizes[tally.stratum]
+  },
+    every at in 1..starts.size { starts[at - 1] <= starts[at] <= tallies.size }
 
 // Takes each item's groups, and each group's stratum.
 pub fn Margins.new(groups_of: [List<NodeId>], stratum_of: [StratumId]) -> Margins {
+  claim result.item_count() == groups_of.size
+
   var stratum_sizes = List<Size>()
   for stratum in stratum_of {
     stratum_sizes.grow_to(Int(stratum) + 1, 0)
@@ -42,6 +48,8 @@ pub fn Margins.new(groups_of: [List<NodeId>], stratum_of: [StratumId]) -> Margin
 }
 
 fn Margins.tallies_of(self, item: Int) -> [Tally] { @tallies[@starts[item]..@starts[item + 1]] }
+
+pub spec fn Margins.item_count(self) -> Int { @starts.size - 1 }
 
 pub fn Margins.stratum_count(self) -> Int { @stratum_sizes.size }
 
@@ -70,6 +78,11 @@ fn shared(link: Link) -> Int {
 
 // Returns the number of groups that chance would have a link's items share, on average.
 pub fn Margins.expected_shared(self, link: Link) -> F64 {
+  proved require max(link.source, link.target) < @item_count()
+
+  claim never panics
+  claim terminates
+
   var expected = 0.0
   @each_common_stratum(link, picks => { expected += picks.mean() })
   expected
@@ -81,6 +94,8 @@ fn Margins.each_common_stratum(self, link: Link, visit: fn(Picks)) {
   second = @tallies_of(link.target)
   var first_at = 0, second_at = 0
   while first_at < first.size and second_at < second.size {
+    decreases first.size - first_at + second.size - second_at
+
     (ours, theirs) = (first[first_at], second[second_at])
     if ours.stratum < theirs.stratum {
       first_at += count_before(first[first_at..], theirs.stratum)
@@ -101,7 +116,11 @@ fn Margins.picks(self, first: Tally, second: Tally) -> Picks {
 // The search widens as it goes. The answer is usually small, but an item that's in a million strata
 // mustn't be read through for each of its partners.
 fn count_before(sorted: [Tally], stratum: StratumId) -> Int {
+  require not sorted.is_empty() and sorted[0].stratum < stratum
+
+  claim 0 < result <= sorted.size
+
   var end = 1
   while end < sorted.size and sorted[end].stratum < stratum { end *= 2 }
-  sorted.first_items(end).partition_point(tally => tally.stratum < stratum)
+  1 + sorted[1..min(end, sorted.size)].partition_point(tally => tally.stratum < stratum)
 }
