@@ -151,6 +151,17 @@ export fn Network.from_stratified_memberships(
 ) -> Network fails InvalidLabels {
   claim if succeeds { result.has_pairs_of(memberships) }
 
+  // Just the bad lists of labels are refused, and a refusal names the first group that's at fault.
+  claim succeeds == every given in memberships { stratify.can_place(strata, given.group) }
+  claim if fails InvalidLabels(refusal) {
+    stratify.labels_of(strata) is some(listed)
+      and labels.has_flaw(listed, refusal.group, refusal.flaw)
+      and (any given in memberships { given.group == refusal.group })
+      and every given in memberships {
+        given.group >= refusal.group or stratify.can_place(strata, given.group)
+      }
+  }
+
   members = Roster.new(memberships)
   stratum_of = stratify.assign(strata, members)
   score_pairs(memberships, members, stratum_of, correction)

@@ -2,6 +2,7 @@ import ./links { NodeId }
 
 // Numbers a set of names in sorted order, so that no result depends on the order of the input.
 pub type Names { sorted: Set<Text> }
+  claim @sorted.keys().is_sorted()
 
 pub fn Names.new(take names: Set<Text>) -> Names {
   claim every name: Text { result.all().has(name) == (old names).has(name) }

@@ -31,3 +31,16 @@ fn numbered<K: Key + Ordered + Copy>(keys: [K]) -> List<StratumId> {
   distinct = Set.of(Set.of(keys).keys().sorted())
   keys.map(key => StratumId(distinct.position(key) else panic("every key was added")))
 }
+
+// The rest of this file is only for proofs.
+
+pub spec fn labels_of(strata: Strata) -> [GroupLabel]? {
+  match strata {
+    :by_size => none
+    :by_label(given) | :by_both(given) => given
+  }
+}
+
+pub spec fn can_place(strata: Strata, group: Str) -> Bool {
+  if labels_of(strata) is some(given) { labels.has_one(given, group) } else { true }
+}
