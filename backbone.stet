@@ -151,6 +151,11 @@ export fn Network.from_stratified_memberships(
 ) -> Network fails InvalidLabels {
   claim if succeeds { result.has_pairs_of(memberships) }
 
+  // One stratum is the same as none, to the last bit.
+  claim if succeeds and result.stratum_count() <= 1 {
+    if Network.from_memberships(memberships, correction) returns plain { identical(result, plain) }
+  }
+
   // Just the bad lists of labels are refused, and a refusal names the first group that's at fault.
   claim succeeds == every given in memberships { stratify.can_place(strata, given.group) }
   claim if fails InvalidLabels(refusal) {
@@ -164,6 +169,10 @@ export fn Network.from_stratified_memberships(
 
   members = Roster.new(memberships)
   stratum_of = stratify.assign(strata, members)
+  prove if every stratum in stratum_of { stratum == 0 } {
+    identical(stratum_of, List.filled(members.groups.count(), StratumId(0)))
+  }
+
   score_pairs(memberships, members, stratum_of, correction)
 }
 
@@ -180,6 +189,7 @@ fn score_pairs(
   }
 
   claim result.has_pairs_of(memberships)
+  claim every stratum in stratum_of { stratum < result.stratum_count() }
 
   var found = members.to_links()
   proof roster.links_match_memberships(members, memberships, found)

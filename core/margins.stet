@@ -24,6 +24,7 @@ pub type Margins {
 // Takes each item's groups, and each group's stratum.
 pub fn Margins.new(groups_of: [List<NodeId>], stratum_of: [StratumId]) -> Margins {
   claim result.item_count() == groups_of.size
+  claim every stratum in stratum_of { stratum < result.stratum_count() }
 
   var stratum_sizes = List<Size>()
   for stratum in stratum_of {

@@ -14,6 +14,8 @@ pub type Strata =
 
 // Returns the stratum of each of the roster's groups.
 pub fn assign(strata: Strata, members: Roster) -> List<StratumId> fails InvalidLabels {
+  claim if succeeds { result.size == members.groups.count() }
+
   match strata {
     :by_size => numbered(members.group_sizes())
     :by_label(given) => numbered(labels.of_groups(given, members.groups))
