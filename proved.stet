@@ -332,7 +332,10 @@ pub proof fn connectors_are_most_surprising(network: Network, threshold: Thresho
     }
   }
 
-  if network.survivors(1.0) returns all { backbone.forest_is_greedy(network, all) }
+  if network.survivors(1.0) returns all {
+    backbone.forest_is_greedy(network, all)
+    backbone.connectors_are_in_forest(network, threshold, all)
+  }
 }
 
 // The curve runs from 0 up to 1, and has a point between them only where more edges pass.

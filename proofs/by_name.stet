@@ -140,6 +140,25 @@ internal proof fn forest_is_greedy(network: Network, all: [Survivor]) {
   }
 }
 
+internal proof fn connectors_are_in_forest(
+  network: Network,
+  threshold: Threshold,
+  all: [Survivor],
+) {
+  require network.survivors(1.0) returns _, identical(network.survivors(1.0), all)
+
+  claim all.size == network.ranked.size
+  claim every kept in network.survivors(threshold, true) {
+    if kept.is_connector {
+      any at, edge in all {
+        network.ranked[at].is_in_forest and identical(kept, Survivor { ..edge, is_connector: true })
+      }
+    }
+  }
+
+  prove every at, edge in all { identical(edge, network.survivor(network.ranked[at], 1.0)) }
+}
+
 // Restates the claim that the forest spans the network, for a split that's given by names.
 internal proof fn forest_crosses(network: Network, one_side: [Text]) {
   claim if any ranked in network.ranked { network.crosses(ranked, one_side) } {
