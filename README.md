@@ -48,16 +48,20 @@ for pair in network.survivors(0.05):
 |-|-|
 | `Network.from_edges(edges, correction, direction)` | Scores each `Edge { source, target, weight }` with the disparity filter. The direction is `:undirected` unless you pass `:directed`. A weight is a 64-bit float, so Python rounds a `Decimal`, or an integer above 2^53, on the way in. A weight of 0 is no edge. It fails with `InvalidEdge` for a negative, infinite or NaN weight, a repeated edge, or an edge from a node to itself. |
 | `Network.from_memberships(memberships, correction)` | Takes each `Membership { item, group }`, joins the items that share groups, and scores the pairs with the hypergeometric test. A pair's weight is the number of groups that it shares. |
-| `survivors(threshold, preserve_connectivity)` | Returns the edges whose `adjusted_p_value` is at most the threshold, most surprising first. Each also has its `source`, `target`, `weight`, `p_value` and `is_connector`. A threshold is from 0 to 1, and 1 returns every edge. |
+| `Network.from_stratified_memberships(memberships, strata, correction)` | Finds the same pairs and weights, and scores them within [strata](#strata). It fails with `InvalidLabels` if you give labels and a group has none or several. |
+| `survivors(threshold, preserve_connectivity)` | Returns the edges whose `adjusted_p_value` is at most the threshold, most surprising first. Each also has its `source`, `target`, `weight`, `p_value` and `is_connector`, and a pair of items has `expected_shared`, the number of groups that chance would have it share on average. That's none for a weighted edge. A threshold is from 0 to 1, and 1 returns every edge. |
 | `curve(preserve_connectivity)` | Returns the `edges`, `connectors`, `nodes`, `components` and `weight_share` that remain at 0, at 1, and at each `threshold` where more edges pass. |
 | `node_count()`, `edge_count()` | Give the size of the whole network. |
+| `stratum_count()`, `lone_group_count()` | Give the number of strata, and of groups that are alone in theirs. Memberships without strata have one stratum. Both are 0 for weighted edges, and for no memberships. |
 
 With `preserve_connectivity: true`, nodes that were connected stay connected, ignoring direction. The fewest edges that will do it are added, the most surprising first, and are marked as connectors.
+
+`expected_shared` is a survivor's seventh field, and is new. Code that has to list all of them, as when Python unpacks a survivor as a tuple, needs to add it.
 
 ## Scores
 
 - **Weights.** An edge with a share s of the weight at a node with k edges has the p-value (1 - s)^(k - 1) there, and takes the smaller of its two ends' p-values. A directed edge is compared with what its source sends, and with what its target receives. That's two tests, so a correction doubles the p-value, and then corrects for the number of edges.
-- **Memberships.** A pair's p-value is the chance of sharing at least as many groups, if each item had joined the same number of groups at random. The correction counts a test for every pair of items, even one that shares nothing. Chance here makes every group equally popular. If some groups are far larger than others, most pairs may pass just because they're in those.
+- **Memberships.** A pair's p-value is the chance of sharing at least as many groups, if each item had joined the same number of groups at random. The correction counts a test for every pair of items, even one that shares nothing. Chance here makes every group equally popular. If some groups are far larger than others, most pairs may pass just because they're in those, so use strata.
 
 | Correction | What a threshold of 0.05 means |
 |-|-|
@@ -68,9 +72,46 @@ With `preserve_connectivity: true`, nodes that were connected stay connected, ig
 
 The corrected disparity filter is strict, and may keep nothing if weights are fairly even. Look at the curve, or use `:uncorrected`, which is the filter as it was first published.
 
+## Strata
+
+Use strata when your groups differ in a way that would bring items together by itself. Any two items meet in the big baskets, and two products look linked if only one store sells them. In 3,000 baskets of very uneven size, filled at random from 300 items, all 44,850 pairs pass 0.05 without strata. By size, none passed in 196 draws of 200.
+
+| Strata | Groups are in the same stratum if they have |
+|-|-|
+| `:by_size` | Exactly the same number of different members. |
+| `:by_label(labels)` | The same label, such as a store or a year. `labels` is a list of `GroupLabel { group, label }`. |
+| `:by_both(labels)` | The same label and the same size. |
+
+In Stet, write `Network.from_stratified_memberships(memberships, :by_size)`. In this Python example, every basket at the beach store has sunscreen and a towel, so only the pasta and the sauce are a surprise.
+
+```python
+from stet_backbone import GroupLabel, Membership, Network, Strata
+
+baskets = {f"beach {n}": ["sunscreen", "towel"] for n in range(20)}
+baskets |= {f"city {n}": ["pasta", "sauce"] if n < 10 else ["bread"] for n in range(20)}
+memberships = [Membership(item, basket) for basket in baskets for item in baskets[basket]]
+stores = [GroupLabel(basket, basket.split()[0]) for basket in baskets]
+
+network = Network.from_stratified_memberships(memberships, Strata.by_label(stores))
+print(network.stratum_count(), network.lone_group_count())  # 2 0
+for pair in network.survivors(0.05):
+    print(pair.source, pair.target, pair.weight, pair.expected_shared)  # pasta sauce 10.0 5.0
+```
+
+By chance, each item joins as many of each stratum's groups as it really did, at random, and independently in each stratum. A pair's p-value is the chance that it would then share at least as many groups in total. That's worked out with no sampling or approximate distribution, and is good to nine significant digits down to 1e-300. A pair that couldn't have shared fewer gets exactly 1.
+
+If you give labels, every group needs exactly one, or the call names the first group in sorted order that has none or several. Labels are compared byte for byte. A repeated one counts once, and those for a group that no membership names are ignored.
+
+Strata have two limits:
+
+- **Small data may leave most groups alone in their strata.** Such a group adds to a pair's weight, but is never evidence. Check `lone_group_count()`, and if it's most of your groups, use fewer labels, or label them with ranges of sizes.
+- **They allow for no difference between groups but the ones that you chose.** By size, two products that only one store sells still look linked. By store, the big baskets still link everything.
+
 ## Size
 
 Scoring 2 million edges takes about half a second, and 50 million about 11 seconds. Allow 100 bytes for each edge while it's scored, beside your input, or up to 300 for weighted edges from Python.
+
+By size, 100,000 baskets of 2 to 40 among 5,000 items make 11 million edges, and take about 40 seconds on one core, against 4 without strata. The whole program peaks at 1.3 GB, or 1.7 GB from Python. With some items far more popular than others, it took 17 to 34 seconds. Time grows with the number of strata that a pair's items are both in: the same baskets take 11 seconds with 10 labels, and two minutes with 1,000 labels, or by size and 10 labels together.
 
 Every pair that shares a group is an edge, so one group of 10,000 items makes 50 million, and one of 100,000 needs some 500 GB. Nothing is refused for its size. In Python, a call inside `with stet_backbone.limits(memory=10**9):` raises `TooLarge` before it can use more bytes than that. Pairs that share many groups take longer: 2 million pairs that share 2,500 each take about 20 seconds.
 
@@ -79,8 +120,10 @@ Every pair that shares a group is an edge, so one group of 10,000 items makes 50
 These hold for every call that returns, at any size. The claims are in proved.stet and backbone.stet.
 
 - **Input.** A list of edges is refused exactly when it has a bad weight, a loop or a repeat. The refusal names an edge that you gave, and that has that flaw. The nodes are just the names that you gave.
+- **Labels.** A call with strata is refused exactly when you give labels and some group has none or several. The refusal names the first such group in sorted order, and says rightly which.
 - **Nothing is lost or doubled.** A threshold of 1 returns every edge with weight, and every pair that shares a group. At any threshold, an edge survives if its adjusted p-value passes, and none is returned twice.
 - **Weights.** Every survivor of weighted edges is an edge that you gave, with exactly its weight. Every survivor of memberships joins two items that share a group, and is weighted by exactly the number of different groups that they share.
+- **Strata.** All that's said here of memberships holds whatever strata you choose, so the pairs and their weights are the same. If `stratum_count()` is 1, the network is exactly the one that you get without strata.
 - **Order.** Survivors come in ascending order of both p-values. Tightening the threshold never adds an edge, with or without connectors.
 - **Marks.** A survivor is marked as a connector exactly when it didn't pass, and there are none unless you ask.
 - **Connectivity.** If you preserve it, nodes that your edges or memberships connected stay connected. No smaller choice of edges would join up those that pass, and an edge is a connector only if all those ranked above it leave its ends apart.
@@ -90,13 +133,15 @@ The proofs take the scores as they come. They'd all hold with a wrong p-value or
 
 ## What's only tested
 
-- The p-values and the corrections, against textbook versions, exact arithmetic and pure noise. Drawn networks have up to 100 nodes, and one hub has 50,000 edges.
+- The p-values and the corrections, against textbook versions, exact arithmetic and pure noise, with strata and without. Drawn networks have up to 100 nodes, and one hub has 50,000 edges.
+- That groups are sorted into the right strata, and `stratum_count`, `lone_group_count` and `expected_shared`.
+- That taking out a group that's alone in its stratum changes no uncorrected p-value, even in its last bit.
 - The curve's `weight_share`.
 - The order of edges with the same p-value, which decides between equally good connectors.
 - That the order of the input makes no difference.
 - The defaults, a refusal's wording, and that it names the later of two repeats.
-- Calls from Python, and networks of 2 million edges.
+- Calls from Python, networks of 2 million edges, and the 100,000 baskets.
 
 ## What's checked at run time
 
-A call is stopped if any of these is false: that a threshold is from 0 to 1, that every p-value is from 0 to 1 before it's corrected, and that indexes and integer arithmetic are in range.
+A call is stopped if any of these is false: that a threshold is from 0 to 1, that every p-value is from 0 to 1 before it's corrected, that no item is in more of a stratum's groups than there are, and that indexes and integer arithmetic are in range.
