@@ -290,7 +290,8 @@ pub proof fn stratified_members_stay_connected(
   }
 
   if Network.from_stratified_memberships(memberships, strata, correction) returns network {
-    backbone.forest_crosses(network, one_side)
+    strata_keep_the_pairs(memberships, strata, correction, threshold, true)
+    connectivity_is_preserved(network, threshold, one_side)
   }
 }
 
