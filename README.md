@@ -140,7 +140,7 @@ The proofs take the scores as they come. They'd all hold with a wrong p-value or
 - The order of edges with the same p-value, which decides between equally good connectors.
 - That the order of the input makes no difference.
 - The defaults, a refusal's wording, and that it names the later of two repeats.
-- Calls from Python, networks of 2 million edges, and the 100,000 baskets.
+- Calls from Python, networks of 2 million edges, and the 100,000 baskets, which are run by hand from slow/baskets.stet.
 
 ## What's checked at run time
 

@@ -1,4 +1,5 @@
 // Scores 100,000 baskets of 2 to 40, among 5,000 items, by size, and prints how long that takes.
+// The gate leaves it out, since it can take over a minute. Build it with `stet build`, and run it.
 import backbone { Membership, Network }
 import random
 
