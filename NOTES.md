@@ -1,19 +1,21 @@
 # Notes
 
 ## Open questions
-- **May a survivor gain a field?** The ticket on strata asks that each survivor give what chance would, and also that today's programs keep working as written. The number is a new last field, `expected_shared`, which Stet code that builds a survivor can leave out. But Python code that unpacks a survivor into six names needs a seventh, as does Rust or Go code that has to list every field. A call on the network that looks the number up would break nothing, and the survivor itself wouldn't have it.
+- **May a connector be lighter than my least weight?** The ticket says which edges pass, and nothing of connectors. Rule 5 can't hold without light ones, so one is kept, and marked, where no edges that are heavy enough could connect its ends. An edge that's heavy enough is then preferred to a light one, even a more surprising one, since rule 1 can't hold otherwise. If light edges were never kept, a least weight could split a network that I asked to keep connected.
 
 ## Rules that always hold
-1. Tightening my threshold never adds an edge, even when I preserve connectivity.
+1. Tightening my threshold never adds an edge, even when I preserve connectivity or give a least weight.
 2. Every surviving edge is one that I gave, with exactly the weight that I gave it, and none comes back twice.
 3. Shared-group counts are exact, and the edges are just the pairs that share a group.
-4. An edge is marked as a connector exactly when it's kept without passing my threshold, and that happens only if I asked to preserve connectivity.
-5. If I preserve connectivity, nodes that were connected stay connected, by as few connectors as possible.
-6. An edge's scores are those of the test and the correction that I chose, and it survives if it passes.
-7. The curve tells me what I'd really get at each threshold.
+4. An edge is marked as a connector exactly when it's kept without passing my threshold and any least weight, and that happens only if I asked to preserve connectivity.
+5. If I preserve connectivity, nodes that were connected stay connected, by as few connectors as possible, whatever my least weight.
+6. An edge's scores are those of the test and the correction that I chose, and it survives if it passes: its adjusted p-value is at most my threshold, and its weight is at least any least weight.
+7. The curve tells me what I'd really get at each threshold, with the same least weight.
 8. A group that's alone in its stratum is never evidence: taking it out changes no remaining pair's uncorrected p-value.
 9. Whatever strata I choose, I get the same pairs, each weighted by exactly the number of groups that it shares in all strata together.
 10. With all groups in one stratum, I get exactly the answers that I get without strata.
+11. A least weight changes no edge's weight, p-value, adjusted p-value or expected number.
+12. A least weight of 0 gives exactly the answers that I get without one.
 
 ## Other rules
 - Names are compared byte for byte, so "Ann" and "ann" are different nodes.
@@ -28,6 +30,10 @@
 - Each survivor of memberships gives the number of groups that chance would have it share on average. A survivor of weighted edges has none.
 - A network counts its strata, and the groups that are alone in theirs. Both are 0 for weighted edges and for no memberships. Without strata, a network's only group is alone.
 - If I give a list of labels, even an empty one, every group needs exactly one. The refusal names the first group at fault in sorted order, and says whether it has none or several. The same label twice counts once, the empty text is a label like any other, and labels for a group that no membership names are ignored.
+- A least weight is any finite number from 0 up, and any other is refused as a threshold above 1 is. An edge is light if it weighs less. Opposite directed edges are each weighed alone.
+- Light edges still count in the scoring, the correction, the network's counts of nodes and edges, and the total that a weight share is a share of. They add no point to the curve.
+- With a least weight, survivors still come most surprising first, so a connector may come before an edge that passes.
+- If I preserve connectivity, raising my least weight can add an edge, as a connector in place of one that's now light.
 
 ### Decided by the owner
 - The default correction is Benjamini-Hochberg, even though it can leave nothing of a small weighted network.
@@ -38,3 +44,4 @@
 - P-values below about 1e-323 aren't told apart. They're all 0, so they rank by weight, and pass even a threshold of 0.
 - A weight is a 64-bit float. From Python, 2^53 + 1 comes back as 2^53, with no warning.
 - No network is refused for its size. A call takes memory until there's none.
+- A survivor keeps its expected number as its seventh field, `expected_shared`.
