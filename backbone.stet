@@ -35,6 +35,9 @@ pub type Strata = stratify.Strata
 // A significance level, such as 0.05. A smaller one is tighter.
 pub type Threshold = F64 where 0.0 <= it <= 1.0
 
+// The least that an edge has to weigh to pass. It's any finite number from 0 up.
+pub type LeastWeight = F64 where 0.0 <= it <= F64.max_value()
+
 // An edge of the backbone.
 pub data Survivor {
   source: Text,
@@ -46,7 +49,7 @@ pub data Survivor {
   p_value: F64,
   // The p-value after correcting for the number of tests. This is what a threshold is applied to.
   adjusted_p_value: F64,
-  // True if the edge didn't pass the threshold, and was kept only to preserve connectivity.
+  // True if the edge didn't pass, and was kept only to preserve connectivity.
   is_connector: Bool,
   // The number of groups that chance would have the two items share, on average. A weighted edge
   // has none.
@@ -246,19 +249,53 @@ export fn Network.survivors(
 ) -> List<Survivor> {
   spec chosen = @ranked.filter(ranked => ranked.is_kept(threshold, preserve_connectivity))
 
-  claim identical(result, chosen.map(ranked => @survivor(ranked, threshold)))
+  claim identical(result, chosen.map(ranked => @survivor(ranked, threshold, 0.0)))
   claim result.count(kept => kept.is_connector)
     == chosen.count(ranked => not ranked.passes(threshold))
 
+  @select(@ranked, threshold, 0.0, preserve_connectivity)
+}
+
+// Like `survivors`, but an edge passes only if it also weighs at least `least_weight`. A lighter
+// edge can still be a connector, where no edges that are heavy enough connect its ends.
+export fn Network.survivors_with_least_weight(
+  self,
+  threshold: Threshold,
+  least_weight: LeastWeight,
+  preserve_connectivity: Bool = false,
+) -> List<Survivor> {
+  // Only connectors depend on the forest, which takes a copy of every link to regrow.
+  if not preserve_connectivity { return @select(@ranked, threshold, least_weight, false) }
+  @select(ranking.regrow_forest(@ranked, least_weight), threshold, least_weight, true)
+}
+
+fn Network.select(
+  self,
+  all: [RankedLink],
+  threshold: Threshold,
+  least_weight: LeastWeight,
+  preserve_connectivity: Bool,
+) -> List<Survivor> {
+  proved require every ranked in all {
+    max(ranked.link.source, ranked.link.target) < @nodes.count()
+  }
+
   var kept = List<Survivor>()
-  for ranked in @ranked {
-    if ranked.is_kept(threshold, preserve_connectivity) { kept.push(@survivor(ranked, threshold)) }
+  for ranked in all {
+    if ranked.is_kept(threshold, preserve_connectivity, least_weight) {
+      kept.push(@survivor(ranked, threshold, least_weight))
+    }
   }
 
   kept
 }
 
-fn Network.survivor(self, ranked: RankedLink, threshold: Threshold) -> Survivor {
+fn Network.survivor(
+  self,
+  ranked: RankedLink,
+  threshold: Threshold,
+  least_weight: LeastWeight,
+) -> Survivor {
   proved require max(ranked.link.source, ranked.link.target) < @nodes.count()
 
   Survivor {
@@ -267,7 +304,7 @@ fn Network.survivor(self, ranked: RankedLink, threshold: Threshold) -> Survivor 
     weight: ranked.link.weight,
     p_value: ranked.p_value,
     adjusted_p_value: ranked.adjusted_p_value,
-    is_connector: not ranked.passes(threshold),
+    is_connector: not ranked.passes(threshold, least_weight),
     expected_shared: @margins?.expected_shared(ranked.link),
   }
 }

@@ -1,4 +1,5 @@
 // Settles everything about each link that doesn't depend on the threshold.
+import graph { UnionFind }
 import ./corrections { Correction, Family }
 import ./forest { Split }
 import ./links { Link }
@@ -10,6 +11,7 @@ pub data RankedLink {
   adjusted_p_value: F64,
   // Whether it joins two nodes that the links ranked above it leave apart. The links that pass a
   // threshold are always the top ranks, so the rest of the forest is the least that can join them.
+  // A least weight needs a forest of its own, from `regrow_forest`.
   is_in_forest: Bool,
 }
 
@@ -51,15 +53,39 @@ pub fn rank(
   all
 }
 
-pub fn RankedLink.passes(self, threshold: F64) -> Bool { @adjusted_p_value <= threshold }
+// Returns the same links in the same order, with a forest that's grown from the heavy ones first.
+// It's the same for every threshold, so tightening one can't bring in a new connector.
+pub fn regrow_forest(all: [RankedLink], least_weight: F64) -> List<RankedLink> {
+  var regrown = copy all, components = UnionFind.new()
+  for is_heavy in [true, false] {
+    for edit ranked in regrown {
+      if ranked.is_heavy(least_weight) == is_heavy {
+        ranked.is_in_forest = components.union(ranked.link.source, ranked.link.target)
+      }
+    }
+  }
+
+  regrown
+}
+
+pub fn RankedLink.is_heavy(self, least_weight: F64) -> Bool { @link.weight >= least_weight }
+
+pub fn RankedLink.passes(self, threshold: F64, least_weight: F64 = 0.0) -> Bool {
+  @adjusted_p_value <= threshold and @is_heavy(least_weight)
+}
 
 // Whether the link is kept even at thresholds that it doesn't pass.
 pub fn RankedLink.is_protected(self, preserve_connectivity: Bool) -> Bool {
   preserve_connectivity and @is_in_forest
 }
 
-pub fn RankedLink.is_kept(self, threshold: F64, preserve_connectivity: Bool) -> Bool {
-  @passes(threshold) or @is_protected(preserve_connectivity)
+pub fn RankedLink.is_kept(
+  self,
+  threshold: F64,
+  preserve_connectivity: Bool,
+  least_weight: F64 = 0.0,
+) -> Bool {
+  @passes(threshold, least_weight) or @is_protected(preserve_connectivity)
 }
 
 pub spec fn RankedLink.touches(self, node: Int) -> Bool {

@@ -156,7 +156,9 @@ internal proof fn connectors_are_in_forest(
     }
   }
 
-  prove every at, edge in all { identical(edge, network.survivor(network.ranked[at], 1.0)) }
+  prove every at, edge in all {
+    identical(edge, network.survivor(network.ranked[at], 1.0, 0.0))
+  }
 }
 
 // Restates the claim that the forest spans the network, for a split that's given by names.

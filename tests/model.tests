@@ -107,22 +107,33 @@ pub fn in_rank_order(edges: [Survivor], is_directed: Bool) -> List<Survivor> {
   })
 }
 
-// Keeps the edges that pass, and then each other one whose ends are still apart, best first.
-pub fn connected_backbone(ranked: [Survivor], threshold: F64) -> List<Survivor> {
+pub fn passes(edge: Survivor, threshold: F64, least_weight: F64) -> Bool {
+  edge.adjusted_p_value <= threshold and edge.weight >= least_weight
+}
+
+// Keeps the edges that pass, and then each other one whose ends are still apart, best first, but
+// with the light ones last. They come back in rank order.
+pub fn connected_backbone(
+  ranked: [Survivor],
+  threshold: F64,
+  least_weight: F64 = 0.0,
+) -> List<Survivor> {
   var piece_of = Map.of(linked_nodes(ranked).keys(), node => (node, node))
-  var kept = List<Survivor>()
-  passing = ranked.filter(edge => edge.adjusted_p_value <= threshold)
-  for edge in passing + ranked.filter(edge => edge.adjusted_p_value > threshold) {
+  var kept = List<(Int, Survivor)>()
+  turns =
+    ranked.map(edge => (not passes(edge, threshold, least_weight), edge.weight < least_weight))
+  for at in List.filled_by(ranked.size, at => at).sorted_by(at => turns[at]) {
+    edge = ranked[at]
     (first, second) = (copy piece_of[edge.source], copy piece_of[edge.target])
-    is_connector = edge.adjusted_p_value > threshold
-    if first != second or not is_connector { kept.push(Survivor { ..edge, is_connector }) }
+    is_connector = not passes(edge, threshold, least_weight)
+    if first != second or not is_connector { kept.push((at, Survivor { ..edge, is_connector })) }
     if first == second { continue }
     for _, edit piece in piece_of {
       if piece == second { piece = first }
     }
   }
 
-  kept
+  kept.sorted_by(((at, _)) => at).map(((_, edge)) => edge)
 }
 
 pub fn linked_nodes(edges: [Survivor]) -> Set<Text> {

@@ -55,6 +55,10 @@ pub fn labelled(lines: [Str]) -> List<GroupLabel> {
 
 pub const two_stores = ["1: a b", "2: a b", "3: c", "4: c", "5: a b", "6: a", "7: b", "8: c"]
 
+pub const eight_groups = [
+  "1: a b", "2: a b", "3: c d", "4: c d", "5: a b c", "6: a b d", "7: a c d", "8: a b c d",
+]
+
 pub type Likeness = size | label | both
 
 // Generated values that describe strata for the groups named from 0 to 49.
@@ -94,6 +98,14 @@ pub fn Recipe.network(self) -> Network {
 pub fn thresholds(network: Network) -> List<F64> {
   scores = network.survivors(1.0).map(kept => kept.adjusted_p_value)
   var all = (scores + scores.map(score => score.nextafter(0.0)) + [0.0, 1.0]).sorted()
+  all.dedup()
+  all
+}
+
+// Returns 0, and each least weight that an edge is exactly on or just misses.
+pub fn least_weights(network: Network) -> List<F64> {
+  weights = network.survivors(1.0).map(kept => kept.weight)
+  var all = (weights + weights.map(weight => weight.nextafter(F64.infinity())) + [0.0]).sorted()
   all.dedup()
   all
 }

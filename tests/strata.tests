@@ -1,11 +1,7 @@
 import backbone { GroupLabel, Membership, Network, Strata, Survivor }
 import random
 import ./model
-import ./samples { clubs, labelled, routes, two_stores }
-
-const eight_groups = [
-  "1: a b", "2: a b", "3: c d", "4: c d", "5: a b c", "6: a b d", "7: a c d", "8: a b c d",
-]
+import ./samples { clubs, eight_groups, labelled, routes, two_stores }
 
 fn by_size(memberships: [Membership]) -> Network {
   Network.from_stratified_memberships(memberships, :by_size)
