@@ -312,5 +312,16 @@ fn Network.survivor(
 // Returns how much survives at each threshold, from 0 up to 1. There's a point for each of those
 // two, and for every threshold between them at which more edges pass.
 export fn Network.curve(self, preserve_connectivity: Bool = false) -> List<CurvePoint> {
-  curve.sweep(@ranked, @nodes.count(), preserve_connectivity)
+  curve.sweep(@ranked, @nodes.count(), 0.0, preserve_connectivity)
+}
+
+// Like `curve`, but for what `survivors_with_least_weight` returns. A weight share is still a share
+// of the whole network's weight.
+export fn Network.curve_with_least_weight(
+  self,
+  least_weight: LeastWeight,
+  preserve_connectivity: Bool = false,
+) -> List<CurvePoint> {
+  regrown = ranking.regrow_forest(@ranked, least_weight)
+  curve.sweep(regrown, @nodes.count(), least_weight, preserve_connectivity)
 }

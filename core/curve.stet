@@ -37,6 +37,8 @@ fn Remains.new(all: [RankedLink], node_count: Size) -> Remains {
   }
 }
 
+fn Remains.scale(self, weight: F64) -> F64 { weight.ldexp(-@exponent) }
+
 fn Remains.keep(edit self, ranked: RankedLink) {
   claim @edges == old @edges + 1 and @components == old @components - Int(ranked.is_in_forest)
   claim @is_linked.size == old @is_linked.size
@@ -45,7 +47,7 @@ fn Remains.keep(edit self, ranked: RankedLink) {
   }
 
   @edges += 1
-  @scaled_weight += ranked.link.weight.ldexp(-@exponent)
+  @scaled_weight += @scale(ranked.link.weight)
   if ranked.is_in_forest { @components -= 1 }
   for node in [ranked.link.source, ranked.link.target] {
     if not @is_linked[node] { @nodes += 1 }
@@ -65,8 +67,14 @@ fn Remains.point(self, threshold: F64, passed: Int) -> CurvePoint {
   }
 }
 
-// Returns points at 0, at 1 and at each adjusted p-value, in ascending order.
-pub fn sweep(all: [RankedLink], node_count: Size, preserve_connectivity: Bool) -> List<CurvePoint> {
+// Returns points at 0, at 1 and at each heavy link's adjusted p-value, in ascending order. The
+// forest has to be the one for this least weight.
+pub fn sweep(
+  all: [RankedLink],
+  node_count: Size,
+  least_weight: F64,
+  preserve_connectivity: Bool,
+) -> List<CurvePoint> {
   proved require is_in_order(all) and every ranked in all { 0.0 <= ranked.adjusted_p_value <= 1.0 }
 
   claim every point in result { describes(point, all, node_count, preserve_connectivity) }
@@ -80,10 +88,10 @@ pub fn sweep(all: [RankedLink], node_count: Size, preserve_connectivity: Bool) -
     if ranked.is_protected(preserve_connectivity) { remains.keep(ranked) }
   }
 
-  var points = List<CurvePoint>(), threshold = 0.0
-  for passed, ranked in all {
+  var points = List<CurvePoint>(), threshold = 0.0, passed = 0, lost_weight = 0.0
+  for at, ranked in all {
     // The totals are those of the links that have passed, and of the protected ones.
-    invariant remains.holds(all, passed, node_count, preserve_connectivity)
+    invariant remains.holds(all, at, node_count, preserve_connectivity)
     invariant every point in points { describes(point, all, node_count, preserve_connectivity) }
     invariant if points.is_empty() { threshold == 0.0 } else { points[0].threshold == 0.0 }
 
@@ -91,24 +99,33 @@ pub fn sweep(all: [RankedLink], node_count: Size, preserve_connectivity: Bool) -
     invariant steps_through(points, all)
     invariant if points.last() is some(last) { is_step(last.threshold, threshold, all) }
 
-    if not ranked.passes(threshold) {
-      proof point_is_right(remains, all, passed, threshold, node_count, preserve_connectivity)
+    if not ranked.is_heavy(least_weight) {
+      if not ranked.is_protected(preserve_connectivity) {
+        lost_weight += remains.scale(ranked.link.weight)
+      }
+
+      continue
+    }
+
+    if not ranked.passes(threshold, least_weight) {
+      proof point_is_right(remains, all, at, threshold, node_count, preserve_connectivity)
       points.push(remains.point(threshold, passed))
       threshold = ranked.adjusted_p_value
     }
 
     if not ranked.is_protected(preserve_connectivity) { remains.keep(ranked) }
+    passed += 1
   }
 
   proof point_is_right(remains, all, all.size, threshold, node_count, preserve_connectivity)
   proof point_is_right(remains, all, all.size, 1.0, node_count, preserve_connectivity)
-  points.push(remains.point(threshold, all.size))
-  if threshold < 1.0 { points.push(remains.point(1.0, all.size)) }
+  points.push(remains.point(threshold, passed))
+  if threshold < 1.0 { points.push(remains.point(1.0, passed)) }
   for edit point in points {
     point.weight_share = if all.is_empty() {
       1.0
     } else {
-      point.weight_share / remains.scaled_weight
+      point.weight_share / (remains.scaled_weight + lost_weight)
     }
   }
 

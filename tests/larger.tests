@@ -1,5 +1,5 @@
 // Checks every answer against the models, on networks too large to draw an edge at a time.
-import backbone { Correction, Edge, Membership, Network, Survivor }
+import backbone { Correction, CurvePoint, Edge, Membership, Network, Survivor }
 import random
 import ./model
 import ./samples { Sorting, edge, odd_thresholds }
@@ -56,13 +56,27 @@ fn check_network(network: Network, tested: [F64], correction: Correction, is_dir
     joined = model.connected_backbone(all, threshold)
     expect network.survivors(threshold) == passing
     expect network.survivors(threshold, preserve_connectivity: true) == joined
-    check_curve(network, threshold, false, passing)
-    check_curve(network, threshold, true, joined)
+    check_curve(network, network.curve(), threshold, passing)
+    check_curve(network, network.curve(true), threshold, joined)
+  }
+
+  weights = all.map(edge => edge.weight).sorted()
+  if not weights.is_empty() { check_least_weight(network, weights[weights.size * 2 / 3]) }
+}
+
+fn check_least_weight(network: Network, least: F64) {
+  all = network.survivors(1.0)
+  for threshold in odd_thresholds {
+    passing = all.filter(edge => model.passes(edge, threshold, least))
+    joined = model.connected_backbone(all, threshold, least)
+    expect network.survivors_with_least_weight(threshold, least) == passing
+    expect network.survivors_with_least_weight(threshold, least, true) == joined
+    check_curve(network, network.curve_with_least_weight(least), threshold, passing)
+    check_curve(network, network.curve_with_least_weight(least, true), threshold, joined)
   }
 }
 
-fn check_curve(network: Network, threshold: F64, preserve_connectivity: Bool, kept: [Survivor]) {
-  curve = network.curve(preserve_connectivity)
+fn check_curve(network: Network, curve: [CurvePoint], threshold: F64, kept: [Survivor]) {
   point = curve.last_where(point => point.threshold <= threshold) else panic("no point at 0")
   expect point.edges == kept.size and point.connectors == kept.count(edge => edge.is_connector)
   expect point.nodes == model.linked_nodes(kept).size

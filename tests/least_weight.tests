@@ -1,6 +1,6 @@
-import backbone { Membership, Network, Survivor }
+import backbone { CurvePoint, Membership, Network, Survivor }
 import sim
-import tasks
+import tasks { StopReport }
 import ./model
 import ./samples { Recipe, clubs, edge, eight_groups, least_weights, routes, thresholds }
 
@@ -16,6 +16,16 @@ fn trade() -> Network {
 
 fn unmarked(survivors: [Survivor]) -> List<Survivor> {
   survivors.map(kept => Survivor { ..kept, is_connector: false })
+}
+
+// Each point is given as its threshold, edges, nodes, components and weight share.
+fn check_points(curve: [CurvePoint], expected: [(F64, Int, Int, Int, F64)]) {
+  expect curve.size == expected.size
+  for at, (threshold, edges, nodes, components, share) in expected {
+    point = curve[at]
+    expect (point.edges, point.nodes, point.components) == (edges, nodes, components)
+    expect model.is_close(point.threshold, threshold) and model.is_close(point.weight_share, share)
+  }
 }
 
 test "an edge that's exactly the least weight passes, and a lighter one doesn't" {
@@ -69,14 +79,20 @@ test "a pair of items has to share at least that many groups" {
 test "with strata, the groups of all strata count toward the least weight" {
   network = Network.from_stratified_memberships(clubs(eight_groups), :by_size)
   expect routes(network.survivors_with_least_weight(1.0, 3.0)) == "a-b c-d a-c a-d"
+
+  last = network.curve_with_least_weight(3.0).last() else panic("no point at 1")
+  expect last.edges == 4 and model.is_close(last.weight_share, 15.0 / 19.0)
 }
 
 test "a least weight that's negative or not finite is refused" {
-  sim.allow_panics(1)
+  sim.allow_panics(2)
   least = each(-1.0, -5e-324, F64.infinity(), F64.nan())
-  expect tasks.isolated(
-    () => trade().survivors_with_least_weight(0.05, least)
-  ) fails tasks.StopReport { .. }
+  network = trade()
+  expect tasks.isolated(() => network.survivors_with_least_weight(0.05, least)) fails StopReport {
+    ..,
+  }
+
+  expect tasks.isolated(() => network.curve_with_least_weight(least)) fails StopReport { .. }
 }
 
 test "a light edge is a connector where nothing else connects its ends, and keeps its rank" {
@@ -106,6 +122,7 @@ test "a least weight only leaves edges out, and changes none" (recipe: Recipe) {
 test "a least weight of 0 is the same as none" (recipe: Recipe, preserve: Bool) {
   network = recipe.network()
   zero = each(0.0, -0.0)
+  expect network.curve_with_least_weight(zero, preserve) == network.curve(preserve)
   for threshold in thresholds(network) {
     expect network.survivors_with_least_weight(threshold, zero, preserve)
       == network.survivors(threshold, preserve)
@@ -138,6 +155,68 @@ test "with a least weight, tightening the threshold never adds an edge" (recipe:
       tighter = unmarked(network.survivors_with_least_weight(threshold, least, true))
       expect tighter.all(kept => looser.has(kept))
       looser = tighter
+    }
+  }
+}
+
+test "the curve has no point where a light edge would have passed" {
+  check_points(trade().curve_with_least_weight(100.0), [
+    (0.0, 0, 0, 5, 0.0),
+    (10.0 / 451.0, 1, 2, 4, 150.0 / 151.0),
+    (1608010.0 / 3006003.0, 2, 3, 3, 301.0 / 302.0),
+    (1806005.0 / 2004002.0, 3, 3, 3, 905.0 / 906.0),
+    (1.0, 3, 3, 3, 905.0 / 906.0),
+  ])
+}
+
+test "if every edge is light, the curve has just its ends" {
+  check_points(trade().curve_with_least_weight(100000.0), [
+    (0.0, 0, 0, 5, 0.0),
+    (1.0, 0, 0, 5, 0.0),
+  ])
+}
+
+test "an empty network loses nothing to a least weight" {
+  check_points(Network.from_edges([]).curve_with_least_weight(1.0), [
+    (0.0, 0, 0, 0, 1.0),
+    (1.0, 0, 0, 0, 1.0),
+  ])
+}
+
+test "shares are right even if the light edges' total is too large for a float" {
+  unit = F64.max_value() / 3.5
+  network = Network.from_edges([
+    edge("a", "b", 3.0 * unit),
+    edge("c", "d", 2.0 * unit),
+    edge("e", "f", 2.0 * unit),
+  ])
+  check_points(network.curve_with_least_weight(2.5 * unit), [
+    (0.0, 0, 0, 6, 0.0),
+    (1.0, 1, 2, 5, 3.0 / 7.0),
+  ])
+}
+
+test "with a least weight, the curve describes the survivors at every threshold" (
+  recipe: Recipe,
+  preserve: Bool,
+) {
+  network = recipe.network()
+  total = network.survivors(1.0).sum(edge => edge.weight)
+  for least in least_weights(network) {
+    curve = network.curve_with_least_weight(least, preserve)
+    heavy = network.survivors(1.0).filter(edge => edge.weight >= least)
+    var steps = [0.0] + heavy.map(edge => edge.adjusted_p_value) + [1.0]
+    steps.dedup()
+    expect curve.map(point => point.threshold) == steps
+
+    for threshold in thresholds(network) {
+      kept = network.survivors_with_least_weight(threshold, least, preserve)
+      point = curve.last_where(point => point.threshold <= threshold) else panic("no point at 0")
+      expect point.edges == kept.size and point.connectors == kept.count(edge => edge.is_connector)
+      expect point.nodes == model.linked_nodes(kept).size
+      expect point.components == model.component_count(kept, network.node_count())
+      expect model.is_close(point.weight_share * total, kept.sum(edge => edge.weight))
+      if kept.size == network.edge_count() { expect point.weight_share == 1.0 }
     }
   }
 }
