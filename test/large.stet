@@ -51,11 +51,28 @@ fn check_finds_partners(network: Network) {
   }
 }
 
+// Only partners weigh 30 or more, so every connector is light.
+fn check_least_weight(network: Network) {
+  if network.survivors_with_least_weight(1.0, 30.0) != network.survivors(0.01) {
+    panic("only partners should be heavy enough")
+  }
+
+  if network.survivors_with_least_weight(1.0, 30.0, true) != network.survivors(0.01, true) {
+    panic("the same connectors should join the partners")
+  }
+
+  last = network.curve_with_least_weight(30.0, true).last() else panic("the curve has no points")
+  if (last.edges, last.connectors, last.components) != (node_count - 1, node_count / 2 - 1, 1) {
+    panic("the curve should end with that tree")
+  }
+}
+
 fn run(label: Str, build: fn() -> Network) {
   start = Clock.monotonic()
   network = build()
   built = Clock.monotonic()
   check_finds_partners(network)
+  check_least_weight(network)
   Console.print(
     "{label}: {network.edge_count()} edges, scored in {built - start}, read in {Clock.monotonic() - built}"
   )

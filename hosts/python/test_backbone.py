@@ -26,6 +26,24 @@ class BackboneTest(unittest.TestCase):
             with self.assertRaises(InvalidArgument):
                 Network.from_edges([]).survivors(threshold)
 
+    def test_a_least_weight_leaves_light_edges_out(self):
+        edges = [Edge("a", "b", 980), Edge("a", "c", 20), Edge("d", "e", 99), Edge("d", "f", 1)]
+        network = Network.from_edges(edges)
+        self.assertEqual(network.survivors_with_least_weight(0.1, 99), network.survivors(0.1))
+        self.assertEqual(network.survivors_with_least_weight(0.1, 100), network.survivors(0.1)[1:])
+        joined = network.survivors_with_least_weight(0.1, least_weight=100, preserve_connectivity=True)
+        self.assertEqual([e.is_connector for e in joined], [True, False, True, True])
+        curve = network.curve_with_least_weight(100)
+        self.assertEqual([point.weight_share for point in curve], [0, 980 / 1100, 980 / 1100])
+
+    def test_a_bad_least_weight_is_refused(self):
+        network = Network.from_edges([Edge("a", "b", 1)])
+        for least_weight in [-1, -5e-324, math.inf, math.nan]:
+            with self.assertRaises(InvalidArgument):
+                network.survivors_with_least_weight(0.05, least_weight)
+            with self.assertRaises(InvalidArgument):
+                network.curve_with_least_weight(least_weight)
+
     def test_shared_groups_match_exact_arithmetic(self):
         rng = random.Random(1)
         groups_of = {str(item): set(rng.sample(range(600), rng.randint(1, 600))) for item in range(30)}
