@@ -253,7 +253,7 @@ export fn Network.survivors(
   claim result.count(kept => kept.is_connector)
     == chosen.count(ranked => not ranked.passes(threshold))
 
-  @select(@ranked, threshold, 0.0, preserve_connectivity)
+  @survivors_with_least_weight(threshold, 0.0, preserve_connectivity)
 }
 
 // Like `survivors`, but an edge passes only if it also weighs at least `least_weight`. A lighter
@@ -265,7 +265,10 @@ export fn Network.survivors_with_least_weight(
   preserve_connectivity: Bool = false,
 ) -> List<Survivor> {
   // Only connectors depend on the forest, which takes a copy of every link to regrow.
-  if not preserve_connectivity { return @select(@ranked, threshold, least_weight, false) }
+  if least_weight == 0.0 or not preserve_connectivity {
+    return @select(@ranked, threshold, least_weight, preserve_connectivity)
+  }
+
   @select(ranking.regrow_forest(@ranked, least_weight), threshold, least_weight, true)
 }
 
@@ -312,7 +315,7 @@ fn Network.survivor(
 // Returns how much survives at each threshold, from 0 up to 1. There's a point for each of those
 // two, and for every threshold between them at which more edges pass.
 export fn Network.curve(self, preserve_connectivity: Bool = false) -> List<CurvePoint> {
-  curve.sweep(@ranked, @nodes.count(), 0.0, preserve_connectivity)
+  @curve_with_least_weight(0.0, preserve_connectivity)
 }
 
 // Like `curve`, but for what `survivors_with_least_weight` returns. A weight share is still a share
@@ -322,6 +325,10 @@ export fn Network.curve_with_least_weight(
   least_weight: LeastWeight,
   preserve_connectivity: Bool = false,
 ) -> List<CurvePoint> {
+  if least_weight == 0.0 {
+    return curve.sweep(@ranked, @nodes.count(), least_weight, preserve_connectivity)
+  }
+
   regrown = ranking.regrow_forest(@ranked, least_weight)
   curve.sweep(regrown, @nodes.count(), least_weight, preserve_connectivity)
 }

@@ -119,12 +119,15 @@ test "a least weight only leaves edges out, and changes none" (recipe: Recipe) {
   }
 }
 
-test "a least weight of 0 is the same as none" (recipe: Recipe, preserve: Bool) {
+test "a least weight of 0, or one that every edge reaches, is the same as none" (
+  recipe: Recipe,
+  preserve: Bool,
+) {
   network = recipe.network()
-  zero = each(0.0, -0.0)
-  expect network.curve_with_least_weight(zero, preserve) == network.curve(preserve)
+  least = each(0.0, -0.0, 5e-324)
+  expect network.curve_with_least_weight(least, preserve) == network.curve(preserve)
   for threshold in thresholds(network) {
-    expect network.survivors_with_least_weight(threshold, zero, preserve)
+    expect network.survivors_with_least_weight(threshold, least, preserve)
       == network.survivors(threshold, preserve)
   }
 }
