@@ -66,6 +66,7 @@ pub type Network {
 }
   claim every ranked in @ranked { max(ranked.link.source, ranked.link.target) < @nodes.count() }
   claim every ranked in @ranked { 0.0 <= ranked.adjusted_p_value <= 1.0 }
+  claim every ranked in @ranked { ranked.is_heavy(0.0) }
   claim if @margins is some(kept) { kept.item_count() == @nodes.count() }
   claim ranking.is_in_order(@ranked)
   claim ranking.forest_spans(@ranked) and ranking.forest_is_greedy(@ranked)
@@ -247,12 +248,13 @@ export fn Network.survivors(
   threshold: Threshold,
   preserve_connectivity: Bool = false,
 ) -> List<Survivor> {
-  spec chosen = @ranked.filter(ranked => ranked.is_kept(threshold, preserve_connectivity))
+  spec chosen = @ranked.filter(ranked => ranked.is_kept(threshold, 0.0, preserve_connectivity))
 
   claim identical(result, chosen.map(ranked => @survivor(ranked, threshold, 0.0)))
   claim result.count(kept => kept.is_connector)
-    == chosen.count(ranked => not ranked.passes(threshold))
+    == chosen.count(ranked => not ranked.passes(threshold, 0.0))
 
+  proof spanning.regrown_is_unchanged(@ranked, 0.0)
   @survivors_with_least_weight(threshold, 0.0, preserve_connectivity)
 }
 
@@ -264,8 +266,16 @@ export fn Network.survivors_with_least_weight(
   least_weight: LeastWeight,
   preserve_connectivity: Bool = false,
 ) -> List<Survivor> {
+  spec all = ranking.regrown(@ranked, least_weight)
+  spec chosen = all.filter(ranked => ranked.is_kept(threshold, least_weight, preserve_connectivity))
+
+  claim identical(result, chosen.map(ranked => @survivor(ranked, threshold, least_weight)))
+  claim result.count(kept => kept.is_connector)
+    == chosen.count(ranked => not ranked.passes(threshold, least_weight))
+
   // Only connectors depend on the forest, which takes a copy of every link to regrow.
   if least_weight == 0.0 or not preserve_connectivity {
+    proof forest_serves(self, threshold, least_weight, preserve_connectivity)
     return @select(@ranked, threshold, least_weight, preserve_connectivity)
   }
 
@@ -283,9 +293,15 @@ fn Network.select(
     max(ranked.link.source, ranked.link.target) < @nodes.count()
   }
 
+  spec chosen = all.filter(ranked => ranked.is_kept(threshold, least_weight, preserve_connectivity))
+
+  claim identical(result, chosen.map(ranked => @survivor(ranked, threshold, least_weight)))
+  claim result.count(kept => kept.is_connector)
+    == chosen.count(ranked => not ranked.passes(threshold, least_weight))
+
   var kept = List<Survivor>()
   for ranked in all {
-    if ranked.is_kept(threshold, preserve_connectivity, least_weight) {
+    if ranked.is_kept(threshold, least_weight, preserve_connectivity) {
       kept.push(@survivor(ranked, threshold, least_weight))
     }
   }
@@ -325,7 +341,17 @@ export fn Network.curve_with_least_weight(
   least_weight: LeastWeight,
   preserve_connectivity: Bool = false,
 ) -> List<CurvePoint> {
+  spec all = ranking.regrown(@ranked, least_weight)
+
+  claim every point in result {
+    curve.describes(point, all, @nodes.count(), least_weight, preserve_connectivity)
+  }
+
+  claim result.size >= 2 and result[0].threshold == 0.0 and result[result.size - 1].threshold == 1.0
+  claim curve.steps_through(result, all, least_weight)
+
   if least_weight == 0.0 {
+    proof spanning.regrown_is_unchanged(@ranked, least_weight)
     return curve.sweep(@ranked, @nodes.count(), least_weight, preserve_connectivity)
   }
 

@@ -104,7 +104,7 @@ pub proof fn no_edge_comes_twice(
   }
 
   if Network.from_edges(edges, correction, direction) returns network {
-    backbone.distinct_by_name(network, direction, threshold, preserve)
+    backbone.distinct_by_name(network, direction, threshold, 0.0, preserve)
   }
 }
 
@@ -121,7 +121,7 @@ pub proof fn no_pair_comes_twice(
   }
 
   if Network.from_memberships(memberships, correction) returns network {
-    backbone.distinct_by_name(network, :undirected, threshold, preserve)
+    backbone.distinct_by_name(network, :undirected, threshold, 0.0, preserve)
   }
 }
 
@@ -160,7 +160,7 @@ pub proof fn strata_keep_the_pairs(
   }
 
   if Network.from_stratified_memberships(memberships, strata, correction) returns network {
-    backbone.distinct_by_name(network, :undirected, threshold, preserve)
+    backbone.distinct_by_name(network, :undirected, threshold, 0.0, preserve)
   }
 }
 
@@ -317,7 +317,7 @@ pub proof fn connectors_are_fewest(network: Network, threshold: Threshold, rival
 
   claim network.survivors(threshold, true).count(kept => kept.is_connector) <= rival.size
 
-  backbone.fewest_connectors(network, threshold, passing, all, rival)
+  backbone.fewest_connectors(network, threshold, 0.0, passing, all, rival)
 }
 
 // An edge is a connector only if all the edges that rank above it couldn't have done its job.
@@ -352,6 +352,10 @@ pub proof fn curve_covers_every_threshold(network: Network, preserve: Bool) {
       any edge in all { edge.adjusted_p_value == curve[at].threshold }
     }
   }
+
+  if network.curve(preserve) returns curve and network.survivors(1.0) returns all {
+    backbone.step_is_a_heavy_edge(network, 0.0, curve, all)
+  }
 }
 
 // Whatever the threshold, the last point that isn't above it counts what really survives.
@@ -368,6 +372,6 @@ pub proof fn curve_counts_the_survivors(network: Network, threshold: Threshold, 
     and curve[at].components == network.piece_count(kept)
 
   if curve.find_last_where(point => point.threshold <= threshold) is some(at) {
-    backbone.point_describes_survivors(network, curve[at], threshold, preserve, kept)
+    backbone.point_describes_survivors(network, curve[at], threshold, 0.0, preserve, kept)
   }
 }

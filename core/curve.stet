@@ -77,13 +77,16 @@ pub fn sweep(
 ) -> List<CurvePoint> {
   proved require is_in_order(all) and every ranked in all { 0.0 <= ranked.adjusted_p_value <= 1.0 }
 
-  claim every point in result { describes(point, all, node_count, preserve_connectivity) }
+  claim every point in result {
+    describes(point, all, node_count, least_weight, preserve_connectivity)
+  }
+
   claim result.size >= 2 and result[0].threshold == 0.0 and result[result.size - 1].threshold == 1.0
-  claim steps_through(result, all)
+  claim steps_through(result, all, least_weight)
 
   var remains = Remains.new(all, node_count)
   for at, ranked in all {
-    invariant remains.holds(all[..at], 0, node_count, preserve_connectivity)
+    invariant remains.holds(all[..at], 0, node_count, least_weight, preserve_connectivity)
 
     if ranked.is_protected(preserve_connectivity) { remains.keep(ranked) }
   }
@@ -91,13 +94,27 @@ pub fn sweep(
   var points = List<CurvePoint>(), threshold = 0.0, passed = 0, lost_weight = 0.0
   for at, ranked in all {
     // The totals are those of the links that have passed, and of the protected ones.
-    invariant remains.holds(all, at, node_count, preserve_connectivity)
-    invariant every point in points { describes(point, all, node_count, preserve_connectivity) }
+    invariant remains.holds(all, at, node_count, least_weight, preserve_connectivity)
+    invariant passed == all[..at].count(earlier => earlier.is_heavy(least_weight))
+    invariant every earlier in all[..at] {
+      if earlier.is_heavy(least_weight) { earlier.adjusted_p_value <= threshold }
+    }
+
+    invariant threshold == 0.0 or any earlier in all[..at] {
+      earlier.is_heavy(least_weight) and earlier.adjusted_p_value == threshold
+    }
+
+    invariant every point in points {
+      describes(point, all, node_count, least_weight, preserve_connectivity)
+    }
+
     invariant if points.is_empty() { threshold == 0.0 } else { points[0].threshold == 0.0 }
 
     // No threshold at which more links pass has been skipped.
-    invariant steps_through(points, all)
-    invariant if points.last() is some(last) { is_step(last.threshold, threshold, all) }
+    invariant steps_through(points, all, least_weight)
+    invariant if points.last() is some(last) {
+      is_step(last.threshold, threshold, all, least_weight)
+    }
 
     if not ranked.is_heavy(least_weight) {
       if not ranked.is_protected(preserve_connectivity) {
@@ -108,7 +125,9 @@ pub fn sweep(
     }
 
     if not ranked.passes(threshold, least_weight) {
-      proof point_is_right(remains, all, at, threshold, node_count, preserve_connectivity)
+      proof point_is_right(
+        remains, all, at, threshold, node_count, least_weight, preserve_connectivity,
+      )
       points.push(remains.point(threshold, passed))
       threshold = ranked.adjusted_p_value
     }
@@ -117,8 +136,10 @@ pub fn sweep(
     passed += 1
   }
 
-  proof point_is_right(remains, all, all.size, threshold, node_count, preserve_connectivity)
-  proof point_is_right(remains, all, all.size, 1.0, node_count, preserve_connectivity)
+  proof point_is_right(
+    remains, all, all.size, threshold, node_count, least_weight, preserve_connectivity,
+  )
+  proof point_is_right(remains, all, all.size, 1.0, node_count, least_weight, preserve_connectivity)
   points.push(remains.point(threshold, passed))
   if threshold < 1.0 { points.push(remains.point(1.0, passed)) }
   for edit point in points {
@@ -139,44 +160,69 @@ pub spec fn describes(
   point: CurvePoint,
   all: [RankedLink],
   node_count: Size,
+  least: F64,
   preserve: Bool,
 ) -> Bool {
-  point.edges == all.count(ranked => ranked.is_kept(point.threshold, preserve))
-    and point.connectors == point.edges - all.count(ranked => ranked.passes(point.threshold))
+  point.edges == all.count(ranked => ranked.is_kept(point.threshold, least, preserve))
+    and point.connectors == point.edges - all.count(ranked => ranked.passes(point.threshold, least))
     and point.components
-      == node_count
-        - all.count(ranked => ranked.is_kept(point.threshold, preserve) and ranked.is_in_forest)
-    and point.nodes
-      == range_list(0, node_count).count(node => keeps_node(all, node, point.threshold, preserve))
+      == node_count - all.count(
+        ranked => ranked.is_kept(point.threshold, least, preserve) and ranked.is_in_forest
+      )
+    and point.nodes == range_list(0, node_count)
+      .count(node => keeps_node(all, node, point.threshold, least, preserve))
 }
 
-pub spec fn keeps_node(all: [RankedLink], node: Int, threshold: F64, preserve: Bool) -> Bool {
-  any ranked in all { ranked.is_kept(threshold, preserve) and ranked.touches(node) }
+pub spec fn keeps_node(
+  all: [RankedLink],
+  node: Int,
+  threshold: F64,
+  least: F64,
+  preserve: Bool,
+) -> Bool {
+  any ranked in all {
+    ranked.is_kept(threshold, least, preserve) and ranked.touches(node)
+  }
 }
 
-pub spec fn steps_through(points: [CurvePoint], all: [RankedLink]) -> Bool {
-  every at in 1..points.size { is_step(points[at - 1].threshold, points[at].threshold, all) }
+pub spec fn steps_through(points: [CurvePoint], all: [RankedLink], least: F64) -> Bool {
+  every at in 1..points.size {
+    is_step(points[at - 1].threshold, points[at].threshold, all, least)
+  }
 }
 
 // Whether `to` is the next threshold at which more links pass, or is 1 if there's none.
-pub spec fn is_step(from: F64, to: F64, all: [RankedLink]) -> Bool {
+pub spec fn is_step(from: F64, to: F64, all: [RankedLink], least: F64) -> Bool {
   from < to
-    and (every ranked in all { not (from < ranked.adjusted_p_value < to) })
-    and (to == 1.0 or any ranked in all { ranked.adjusted_p_value == to })
+    and (every ranked in all {
+      not (ranked.is_heavy(least) and from < ranked.adjusted_p_value < to)
+    })
+    and (to == 1.0
+      or any ranked in all { ranked.is_heavy(least) and ranked.adjusted_p_value == to })
 }
 
-// Whether these are the totals of the top ranks and of the protected links.
-spec fn Remains.holds(self, all: [RankedLink], top: Int, node_count: Size, preserve: Bool) -> Bool {
+// Whether these are the totals of the heavy links in the top ranks, and of the protected links.
+spec fn Remains.holds(
+  self,
+  all: [RankedLink],
+  top: Int,
+  node_count: Size,
+  least: F64,
+  preserve: Bool,
+) -> Bool {
   if not (0 <= top <= all.size) { return false }
-  added = all[..top].count(ranked => not ranked.is_protected(preserve))
-  joining = all[..top].count(ranked => not ranked.is_protected(preserve) and ranked.is_in_forest)
+  added = all[..top].count(ranked => ranked.is_heavy(least) and not ranked.is_protected(preserve))
+  joining = all[..top].count(
+    ranked => ranked.is_heavy(least) and not ranked.is_protected(preserve) and ranked.is_in_forest
+  )
   protected = all.count(ranked => ranked.is_protected(preserve))
   @edges == protected + added
     and @components == node_count - protected - joining
     and @is_linked.size == node_count
     and every node, is_linked in @is_linked {
       is_linked == any at, ranked in all {
-        (at < top or ranked.is_protected(preserve)) and ranked.touches(node)
+        ((at < top and ranked.is_heavy(least)) or ranked.is_protected(preserve))
+          and ranked.touches(node)
       }
     }
 }
@@ -187,20 +233,25 @@ proof fn point_is_right(
   top: Int,
   threshold: F64,
   node_count: Size,
+  least: F64,
   preserve: Bool,
 ) {
-  require remains.holds(all, top, node_count, preserve)
-  require every at, ranked in all { ranked.passes(threshold) == (at < top) }
+  require remains.holds(all, top, node_count, least, preserve)
+  require every at, ranked in all {
+    ranked.passes(threshold, least) == (at < top and ranked.is_heavy(least))
+  }
 
-  claim top == all.count(ranked => ranked.passes(threshold))
-  claim remains.edges == all.count(ranked => ranked.is_kept(threshold, preserve))
+  claim all[..top].count(ranked => ranked.is_heavy(least))
+    == all.count(ranked => ranked.passes(threshold, least))
+  claim remains.edges == all.count(ranked => ranked.is_kept(threshold, least, preserve))
   claim remains.components
-    == node_count - all.count(ranked => ranked.is_kept(threshold, preserve) and ranked.is_in_forest)
+    == node_count
+      - all.count(ranked => ranked.is_kept(threshold, least, preserve) and ranked.is_in_forest)
   claim remains.nodes
-    == range_list(0, node_count).count(node => keeps_node(all, node, threshold, preserve))
+    == range_list(0, node_count).count(node => keeps_node(all, node, threshold, least, preserve))
 
   prove identical(all, all[..top] + all[top..])
   prove every node, is_linked in remains.is_linked {
-    is_linked == keeps_node(all, node, threshold, preserve)
+    is_linked == keeps_node(all, node, threshold, least, preserve)
   }
 }

@@ -2,7 +2,7 @@
 import graph { UnionFind }
 import ./corrections { Correction, Family }
 import ./forest { Split }
-import ./links { Link }
+import ./links { Link, NodeId }
 import ./pieces
 
 pub data RankedLink {
@@ -56,21 +56,67 @@ pub fn rank(
 // Returns the same links in the same order, with a forest that's grown from the heavy ones first.
 // It's the same for every threshold, so tightening one can't bring in a new connector.
 pub fn regrow_forest(all: [RankedLink], least_weight: F64) -> List<RankedLink> {
-  var regrown = copy all, components = UnionFind.new()
-  for is_heavy in [true, false] {
-    for edit ranked in regrown {
-      if ranked.is_heavy(least_weight) == is_heavy {
-        ranked.is_in_forest = components.union(ranked.link.source, ranked.link.target)
-      }
-    }
+  claim identical(result, regrown(all, least_weight))
+
+  var marked = copy all, components = UnionFind.new()
+  grow(edit marked, edit components, least_weight, is_heavy: true)
+  grow(edit marked, edit components, least_weight, is_heavy: false)
+  marked
+}
+
+// Adds either the heavy links or the light ones to the forest, where their ends are still apart.
+fn grow(edit all: [RankedLink], edit components: UnionFind, least_weight: F64, is_heavy: Bool) {
+  spec given = old all
+  spec found = links_of(given)
+
+  proved require every node: NodeId {
+    components.smallest_in_set(node)
+      == pieces.leader(tried_before(links_of(all), 0, least_weight, is_heavy), node)
   }
 
-  regrown
+  claim every node: NodeId {
+    components.smallest_in_set(node)
+      == pieces.leader(tried_before(found, found.size, least_weight, is_heavy), node)
+  }
+
+  claim every at, ranked in all {
+    identical(
+      ranked,
+      if given[at].is_heavy(least_weight) == is_heavy {
+        regrown(given, least_weight)[at]
+      } else {
+        given[at]
+      },
+    )
+  }
+
+  for at, edit ranked in all {
+    invariant every node: NodeId {
+      components.smallest_in_set(node)
+        == pieces.leader(tried_before(found, at, least_weight, is_heavy), node)
+    }
+
+    invariant every other in 0..all.size {
+      identical(
+        all[other],
+        if other < at and given[other].is_heavy(least_weight) == is_heavy {
+          regrown(given, least_weight)[other]
+        } else {
+          given[other]
+        },
+      )
+    }
+
+    proof one_more_is_tried(found, at, least_weight, is_heavy)
+    if ranked.is_heavy(least_weight) == is_heavy {
+      ranked.is_in_forest = components.union(ranked.link.source, ranked.link.target)
+    }
+  }
 }
 
 pub fn RankedLink.is_heavy(self, least_weight: F64) -> Bool { @link.weight >= least_weight }
 
-pub fn RankedLink.passes(self, threshold: F64, least_weight: F64 = 0.0) -> Bool {
+pub fn RankedLink.passes(self, threshold: F64, least_weight: F64) -> Bool {
   @adjusted_p_value <= threshold and @is_heavy(least_weight)
 }
 
@@ -82,8 +128,8 @@ pub fn RankedLink.is_protected(self, preserve_connectivity: Bool) -> Bool {
 pub fn RankedLink.is_kept(
   self,
   threshold: F64,
+  least_weight: F64,
   preserve_connectivity: Bool,
-  least_weight: F64 = 0.0,
 ) -> Bool {
   @passes(threshold, least_weight) or @is_protected(preserve_connectivity)
 }
@@ -118,4 +164,52 @@ pub spec fn forest_is_greedy(all: [RankedLink]) -> Bool {
   every at, ranked in all {
     ranked.is_in_forest == not pieces.connect_ends_of(links_of(all)[..at], ranked.link)
   }
+}
+
+// The links that a forest has tried when it gets to this rank among the heavy or the light ones.
+pub spec fn tried_before(found: [Link], at: Int, least_weight: F64, is_heavy: Bool) -> [Link] {
+  if not (0 <= at <= found.size) { return [] }
+  if is_heavy {
+    return found[..at].filter(link => link.weight >= least_weight)
+  }
+
+  found.filter(link => link.weight >= least_weight)
+    + found[..at].filter(link => not (link.weight >= least_weight))
+}
+
+pub proof fn one_more_is_tried(found: [Link], at: Int, least_weight: F64, is_heavy: Bool) {
+  require 0 <= at < found.size
+
+  spec before = tried_before(found, at, least_weight, is_heavy)
+
+  claim identical(
+    tried_before(found, at + 1, least_weight, is_heavy),
+    if (found[at].weight >= least_weight) == is_heavy { before + [found[at]] } else { before },
+  )
+}
+
+// The same links, with a forest of those whose ends are left apart by the ones tried before them.
+pub spec fn regrown(all: [RankedLink], least_weight: F64) -> [RankedLink] {
+  claim result.size == all.size and identical(links_of(result), links_of(all))
+
+  regrown_top(all, links_of(all), least_weight)
+}
+
+spec fn regrown_top(top: [RankedLink], found: [Link], least_weight: F64) -> [RankedLink] {
+  claim result.size == top.size
+  claim every at, ranked in result {
+    identical(ranked, RankedLink { ..top[at], is_in_forest: joins_anew(found, at, least_weight) })
+  }
+
+  last = top.last() else return []
+  regrown_top(top[..top.size - 1], found, least_weight)
+    + [RankedLink { ..last, is_in_forest: joins_anew(found, top.size - 1, least_weight) }]
+}
+
+pub spec fn joins_anew(found: [Link], at: Int, least_weight: F64) -> Bool {
+  link = found.get(at) else return false
+  not pieces.connect_ends_of(
+    tried_before(found, at, least_weight, link.weight >= least_weight),
+    link,
+  )
 }

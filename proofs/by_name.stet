@@ -22,6 +22,33 @@ spec fn Network.spells(self, edges: [Survivor], numbered: [Link]) -> Bool {
     }
 }
 
+proof fn spell_all(network: Network, all: [Survivor]) {
+  require network.survivors(1.0) returns _, identical(network.survivors(1.0), all)
+
+  claim network.spells(all, ranking.links_of(network.ranked))
+  claim every at, edge in all {
+    identical(edge, network.survivor(network.ranked[at], 1.0, 0.0))
+  }
+
+  filter_all(network.ranked, ranked => ranked.is_kept(1.0, 0.0, false))
+}
+
+proof fn spell_survivors(
+  network: Network,
+  threshold: Threshold,
+  least: LeastWeight,
+  preserve: Bool,
+  kept: [Survivor],
+) {
+  require network.survivors_with_least_weight(threshold, least, preserve) returns _
+  require identical(network.survivors_with_least_weight(threshold, least, preserve), kept)
+
+  spec chosen = ranking.regrown(network.ranked, least)
+    .filter(ranked => ranked.is_kept(threshold, least, preserve))
+
+  claim network.spells(kept, ranking.links_of(chosen))
+}
+
 proof fn connected_by_name(
   network: Network,
   edges: [Survivor],
@@ -69,15 +96,19 @@ internal proof fn distinct_by_name(
   network: Network,
   direction: Direction,
   threshold: Threshold,
+  least: LeastWeight,
   preserve: Bool,
 ) {
   require links.are_distinct(ranking.links_of(network.ranked), direction)
 
-  claim if network.survivors(threshold, preserve) returns kept { has_no_repeat(kept, direction) }
+  claim if network.survivors_with_least_weight(threshold, least, preserve) returns kept {
+    has_no_repeat(kept, direction)
+  }
 
-  numbered = ranking.links_of(network.ranked.filter(ranked => ranked.is_kept(threshold, preserve)))
+  regrown = ranking.regrown(network.ranked, least)
+  numbered = ranking.links_of(regrown.filter(ranked => ranked.is_kept(threshold, least, preserve)))
   prove links.are_distinct(numbered, direction)
-  if network.survivors(threshold, preserve) returns kept {
+  if network.survivors_with_least_weight(threshold, least, preserve) returns kept {
     // No two nodes have the same name.
     prove every at, edge in kept {
       network.nodes.find(edge.source) == numbered[at].source
@@ -89,11 +120,13 @@ internal proof fn distinct_by_name(
 internal proof fn fewest_connectors(
   network: Network,
   threshold: Threshold,
+  least: LeastWeight,
   passing: [Survivor],
   all: [Survivor],
   rival: [Survivor],
 ) {
-  require network.survivors(threshold) returns _, identical(network.survivors(threshold), passing)
+  require network.survivors_with_least_weight(threshold, least) returns _,
+    identical(network.survivors_with_least_weight(threshold, least), passing)
   require network.survivors(1.0) returns _, identical(network.survivors(1.0), all)
   require every edge in rival {
     any other in all { edge.source == other.source and edge.target == other.target }
@@ -101,7 +134,42 @@ internal proof fn fewest_connectors(
 
   require every edge in all { are_connected(passing + rival, edge.source, edge.target) }
 
-  claim network.survivors(threshold, true).count(edge => edge.is_connector) <= rival.size
+  claim network.survivors_with_least_weight(threshold, least, true).count(edge => edge.is_connector)
+    <= rival.size
+
+  regrown = ranking.regrown(network.ranked, least)
+  spanning.regrown_is_grown(network.ranked, least)
+  spell_all(network, all)
+  spell_survivors(network, threshold, least, false, passing)
+  filter_same(
+    regrown,
+    ranked => ranked.is_kept(threshold, least, false),
+    ranked => ranked.passes(threshold, least),
+  )
+  no_rival_by_name(network, regrown, threshold, least, passing, all, rival)
+}
+
+proof fn no_rival_by_name(
+  network: Network,
+  regrown: [RankedLink],
+  threshold: F64,
+  least: F64,
+  passing: [Survivor],
+  all: [Survivor],
+  rival: [Survivor],
+) {
+  spec passing_links = ranking.links_of(regrown.filter(ranked => ranked.passes(threshold, least)))
+
+  require ranking.is_in_order(regrown), spanning.is_grown_for(regrown, least)
+  require network.spells(all, ranking.links_of(regrown)), network.spells(passing, passing_links)
+  require every edge in rival {
+    any other in all { edge.source == other.source and edge.target == other.target }
+  }
+
+  require every edge in all { are_connected(passing + rival, edge.source, edge.target) }
+
+  claim regrown.count(ranked => ranked.is_in_forest and not ranked.passes(threshold, least))
+    <= rival.size
 
   nodes = network.nodes
   rival_links = rival.map(edge => Link {
@@ -110,10 +178,9 @@ internal proof fn fewest_connectors(
     weight: edge.weight,
   })
 
-  passing_links = ranking.links_of(network.ranked.filter(ranked => ranked.passes(threshold)))
-  prove network.spells(all, ranking.links_of(network.ranked))
-  prove network.spells(passing, passing_links)
-  prove every link in ranking.links_of(network.ranked) {
+  prove network.spells(rival, rival_links)
+  prove network.spells(passing + rival, passing_links + rival_links)
+  prove every link in ranking.links_of(regrown) {
     pieces.connect_ends_of(passing_links + rival_links, link)
   } by {
     connected_by_name(
@@ -125,7 +192,7 @@ internal proof fn fewest_connectors(
     )
   }
 
-  spanning.no_rival_is_smaller(network.ranked, threshold, rival_links, nodes.count())
+  spanning.no_rival_is_smaller(regrown, threshold, least, rival_links, nodes.count())
 }
 
 internal proof fn forest_is_greedy(network: Network, all: [Survivor]) {
@@ -212,30 +279,133 @@ proof fn pieces_by_name(network: Network, edges: [Survivor], numbered: [Link]) {
   }
 }
 
+internal proof fn step_is_a_heavy_edge(
+  network: Network,
+  least: LeastWeight,
+  points: [CurvePoint],
+  all: [Survivor],
+) {
+  require network.survivors(1.0) returns _, identical(network.survivors(1.0), all)
+  require curve.steps_through(points, ranking.regrown(network.ranked, least), least)
+  require points.last()?.threshold == 1.0
+
+  claim every at in 1..points.size - 1 {
+    any edge in all {
+      edge.weight >= least and edge.adjusted_p_value == points[at].threshold
+    }
+  }
+
+  spell_all(network, all)
+  prove every at, ranked in ranking.regrown(network.ranked, least) {
+    identical(all[at].weight, ranked.link.weight)
+      and identical(all[at].adjusted_p_value, ranked.adjusted_p_value)
+  }
+
+  prove every at in 1..points.size - 1 { points[at].threshold < points[points.size - 1].threshold }
+}
+
+proof fn count_connectors(all: [RankedLink], threshold: F64, least: F64, preserve: Bool) {
+  spec chosen = all.filter(ranked => ranked.is_kept(threshold, least, preserve))
+
+  claim chosen.count(ranked => not ranked.passes(threshold, least))
+    == chosen.size - all.count(ranked => ranked.passes(threshold, least))
+}
+
 // A point holds from its own threshold until more edges pass.
 internal proof fn point_describes_survivors(
   network: Network,
   point: CurvePoint,
   threshold: Threshold,
+  least: LeastWeight,
   preserve: Bool,
   kept: [Survivor],
 ) {
-  require network.survivors(threshold, preserve) returns _
-  require identical(network.survivors(threshold, preserve), kept)
-  require curve.describes(point, network.ranked, network.nodes.count(), preserve)
-  require every ranked in network.ranked {
-    ranked.passes(threshold) == ranked.passes(point.threshold)
+  require network.survivors_with_least_weight(threshold, least, preserve) returns _
+  require identical(network.survivors_with_least_weight(threshold, least, preserve), kept)
+
+  spec regrown = ranking.regrown(network.ranked, least)
+
+  require curve.describes(point, regrown, network.nodes.count(), least, preserve)
+  require every ranked in regrown {
+    ranked.passes(threshold, least) == ranked.passes(point.threshold, least)
   }
 
   claim point.edges == kept.size and point.connectors == kept.count(edge => edge.is_connector)
   claim point.nodes == network.linked_count(kept) and point.components == network.piece_count(kept)
 
-  numbered = ranking.links_of(network.ranked.filter(ranked => ranked.is_kept(threshold, preserve)))
-  prove network.spells(kept, numbered)
+  chosen = regrown.filter(ranked => ranked.is_kept(threshold, least, preserve))
+  count_connectors(regrown, threshold, least, preserve)
+  count_same(
+    regrown,
+    ranked => ranked.passes(threshold, least),
+    ranked => ranked.passes(point.threshold, least),
+  )
+  filter_same(
+    regrown,
+    ranked => ranked.is_kept(threshold, least, preserve),
+    ranked => ranked.is_kept(point.threshold, least, preserve),
+  )
+  prove kept.size == chosen.size
+  prove kept.count(edge => edge.is_connector)
+    == chosen.count(ranked => not ranked.passes(threshold, least))
+  numbered = ranking.links_of(chosen)
+  spell_survivors(network, threshold, least, preserve, kept)
   pieces_by_name(network, kept, numbered)
-  spanning.count_kept_pieces(network.ranked, threshold, preserve, network.nodes.count())
+  spanning.regrown_is_grown(network.ranked, least)
+  spanning.count_kept_pieces(regrown, threshold, least, preserve, network.nodes.count())
+  nodes_by_name(network, regrown, point.threshold, least, preserve, kept)
+}
+
+proof fn nodes_by_name(
+  network: Network,
+  all: [RankedLink],
+  threshold: F64,
+  least: F64,
+  preserve: Bool,
+  kept: [Survivor],
+) {
+  spec chosen = all.filter(ranked => ranked.is_kept(threshold, least, preserve))
+
+  require network.spells(kept, ranking.links_of(chosen))
+
+  claim network.linked_count(kept) == range_list(0, network.nodes.count())
+    .count(node => curve.keeps_node(all, node, threshold, least, preserve))
+
+  prove every at, edge in kept {
+    network.nodes.find(edge.source) == chosen[at].link.source
+      and network.nodes.find(edge.target) == chosen[at].link.target
+  }
+
   prove every at, name in network.nodes.all() {
-    curve.keeps_node(network.ranked, at, point.threshold, preserve)
+    curve.keeps_node(all, at, threshold, least, preserve)
       == any edge in kept { edge.source == name or edge.target == name }
+  }
+}
+
+// The forest that scoring grew will do if no link is light, or if no connector is wanted.
+proof fn forest_serves(network: Network, threshold: Threshold, least: LeastWeight, preserve: Bool) {
+  require least == 0.0 or not preserve
+
+  spec stored = network.ranked.filter(ranked => ranked.is_kept(threshold, least, preserve))
+  spec chosen = ranking.regrown(network.ranked, least)
+    .filter(ranked => ranked.is_kept(threshold, least, preserve))
+
+  claim stored.size == chosen.size
+  claim every at, ranked in chosen {
+    identical(ranked, RankedLink { ..stored[at], is_in_forest: ranked.is_in_forest })
+  }
+
+  claim stored.count(ranked => not ranked.passes(threshold, least))
+    == chosen.count(ranked => not ranked.passes(threshold, least))
+
+  if preserve {
+    spanning.regrown_is_unchanged(network.ranked, least)
+  } else {
+    spanning.forest_is_unused(
+      ranking.regrown(network.ranked, least),
+      network.ranked,
+      threshold,
+      least,
+    )
   }
 }
