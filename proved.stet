@@ -1,5 +1,7 @@
 // The package's promises, stated about the calls that a user makes. Users can't import this file.
-import ./backbone { Correction, Direction, Edge, Membership, Network, Strata, Survivor, Threshold }
+import ./backbone {
+  Correction, Direction, Edge, LeastWeight, Membership, Network, Strata, Survivor, Threshold,
+}
 import ./core/roster
 
 // The same edge with the same weight and scores, which may be a connector in only one of the two.
@@ -373,5 +375,226 @@ pub proof fn curve_counts_the_survivors(network: Network, threshold: Threshold, 
 
   if curve.find_last_where(point => point.threshold <= threshold) is some(at) {
     backbone.point_describes_survivors(network, curve[at], threshold, 0.0, preserve, kept)
+  }
+}
+
+// The rest of this file is about a least weight.
+
+spec fn passes(edge: Survivor, threshold: F64, least: F64) -> Bool {
+  edge.adjusted_p_value <= threshold and edge.weight >= least
+}
+
+pub proof fn least_weight_changes_no_edge(
+  network: Network,
+  threshold: Threshold,
+  least: LeastWeight,
+  preserve: Bool,
+) {
+  claim if network.survivors(1.0) returns all {
+    every kept in network.survivors_with_least_weight(threshold, least, preserve) {
+      any edge in all { is_same_edge(kept, edge) }
+    }
+  }
+
+  if network.survivors(1.0) returns all
+      and network.survivors_with_least_weight(threshold, least, preserve) returns kept {
+    backbone.survivors_are_edges(network, threshold, least, preserve, kept, all)
+  }
+}
+
+pub proof fn least_weight_of_zero_is_none(network: Network, threshold: Threshold, preserve: Bool) {
+  claim identical(
+    network.survivors_with_least_weight(threshold, 0.0, preserve),
+    network.survivors(threshold, preserve),
+  )
+  claim identical(network.curve_with_least_weight(0.0, preserve), network.curve(preserve))
+}
+
+// Every edge that passes both tests survives, and any other survivor is a connector that I asked
+// for.
+pub proof fn just_heavy_edges_pass(
+  network: Network,
+  threshold: Threshold,
+  least: LeastWeight,
+  preserve: Bool,
+) {
+  claim if network.survivors_with_least_weight(threshold, least, preserve) returns survivors {
+    every edge in network.survivors(1.0) {
+      if passes(edge, threshold, least) {
+        any kept in survivors { is_same_edge(edge, kept) }
+      }
+    }
+  }
+
+  claim every kept in network.survivors_with_least_weight(threshold, least, preserve) {
+    if passes(kept, threshold, least) {
+      not kept.is_connector
+    } else {
+      kept.is_connector and preserve
+    }
+  }
+
+  if network.survivors(1.0) returns all { backbone.spell_all(network, all) }
+}
+
+pub proof fn least_weight_keeps_the_order(
+  network: Network,
+  threshold: Threshold,
+  least: LeastWeight,
+  preserve: Bool,
+) {
+  claim if network.survivors_with_least_weight(threshold, least, preserve) returns kept {
+    every later in 0..kept.size {
+      every earlier in 0..later {
+        kept[earlier].p_value <= kept[later].p_value
+          and kept[earlier].adjusted_p_value <= kept[later].adjusted_p_value
+      }
+    }
+  }
+
+  backbone.kept_are_in_order(network, threshold, least, preserve)
+}
+
+pub proof fn least_weight_doubles_no_edge(
+  network: Network,
+  direction: Direction,
+  threshold: Threshold,
+  least: LeastWeight,
+  preserve: Bool,
+) {
+  claim if network.survivors(1.0) returns all and backbone.has_no_repeat(all, direction) {
+    if network.survivors_with_least_weight(threshold, least, preserve) returns kept {
+      backbone.has_no_repeat(kept, direction)
+    }
+  }
+
+  if network.survivors(1.0) returns all and backbone.has_no_repeat(all, direction) {
+    backbone.distinct_by_number(network, direction, all)
+    backbone.distinct_by_name(network, direction, threshold, least, preserve)
+  }
+}
+
+pub proof fn tightening_adds_no_edge_at_any_weight(
+  network: Network,
+  tight: Threshold,
+  loose: Threshold,
+  least: LeastWeight,
+  preserve: Bool,
+) {
+  require tight <= loose
+
+  claim if network.survivors_with_least_weight(loose, least, preserve) returns looser {
+    every kept in network.survivors_with_least_weight(tight, least, preserve) {
+      any other in looser { is_same_edge(kept, other) }
+    }
+  }
+
+  backbone.kept_stay_kept(network, tight, loose, least, preserve)
+}
+
+// If any edge crosses a split, even a light one, then a survivor does.
+pub proof fn least_weight_disconnects_nothing(
+  network: Network,
+  threshold: Threshold,
+  least: LeastWeight,
+  one_side: [Text],
+) {
+  claim if network.survivors_with_least_weight(threshold, least, true) returns survivors {
+    every edge in network.survivors(1.0) {
+      if crosses(edge, one_side) {
+        any kept in survivors { crosses(kept, one_side) }
+      }
+    }
+  }
+
+  backbone.regrown_forest_crosses(network, least, one_side)
+}
+
+pub proof fn connectors_are_fewest_at_any_weight(
+  network: Network,
+  threshold: Threshold,
+  least: LeastWeight,
+  rival: [Survivor],
+) {
+  require network.survivors_with_least_weight(threshold, least) returns _
+  require network.survivors(1.0) returns _
+
+  spec passing = network.survivors_with_least_weight(threshold, least)
+  spec all = network.survivors(1.0)
+
+  require every edge in rival {
+    any other in all { is_same_edge(edge, other) }
+  }
+
+  require every edge in all {
+    backbone.are_connected(passing + rival, edge.source, edge.target)
+  }
+
+  claim network.survivors_with_least_weight(threshold, least, true).count(kept => kept.is_connector)
+    <= rival.size
+
+  backbone.fewest_connectors(network, threshold, least, passing, all, rival)
+}
+
+// A light edge survives only if all the heavy ones together leave its ends apart.
+pub proof fn light_connectors_are_needed(
+  network: Network,
+  threshold: Threshold,
+  least: LeastWeight,
+) {
+  claim if network.survivors_with_least_weight(1.0, least) returns heavy {
+    every kept in network.survivors_with_least_weight(threshold, least, true) {
+      kept.weight >= least or not backbone.are_connected(heavy, kept.source, kept.target)
+    }
+  }
+
+  if network.survivors_with_least_weight(1.0, least) returns heavy {
+    backbone.light_forest_joins_heavy_pieces(network, least, heavy)
+  }
+}
+
+// The curve runs from 0 up to 1, and has a point between them only where a heavy edge passes.
+pub proof fn light_edges_add_no_point(network: Network, least: LeastWeight, preserve: Bool) {
+  claim if network.curve_with_least_weight(least, preserve) returns curve {
+    curve.first()?.threshold == 0.0
+      and curve.last()?.threshold == 1.0
+      and every at in 1..curve.size { curve[at - 1].threshold < curve[at].threshold }
+  }
+
+  claim if network.curve_with_least_weight(least, preserve) returns curve
+      and network.survivors(1.0) returns all {
+    every at in 1..curve.size - 1 {
+      any edge in all {
+        edge.weight >= least and edge.adjusted_p_value == curve[at].threshold
+      }
+    }
+  }
+
+  if network.curve_with_least_weight(least, preserve) returns curve
+      and network.survivors(1.0) returns all {
+    backbone.step_is_a_heavy_edge(network, least, curve, all)
+  }
+}
+
+pub proof fn curve_counts_the_survivors_at_any_weight(
+  network: Network,
+  threshold: Threshold,
+  least: LeastWeight,
+  preserve: Bool,
+) {
+  require network.curve_with_least_weight(least, preserve) returns _
+  require network.survivors_with_least_weight(threshold, least, preserve) returns _
+
+  spec curve = network.curve_with_least_weight(least, preserve)
+  spec kept = network.survivors_with_least_weight(threshold, least, preserve)
+
+  claim curve.find_last_where(point => point.threshold <= threshold) is some(at)
+    and curve[at].edges == kept.size
+    and curve[at].connectors == kept.count(edge => edge.is_connector)
+    and curve[at].nodes == network.linked_count(kept)
+    and curve[at].components == network.piece_count(kept)
+
+  if curve.find_last_where(point => point.threshold <= threshold) is some(at) {
+    backbone.point_describes_survivors(network, curve[at], threshold, least, preserve, kept)
   }
 }

@@ -54,7 +54,7 @@ pub proof fn links_connect_their_ends(links: [Link]) {
 }
 
 // If some links connect the ends of all the others, they connect whatever the others do.
-proof fn connect_as_much(links: [Link], others: [Link], node: Int) {
+pub proof fn connect_as_much(links: [Link], others: [Link], node: Int) {
   require every link in others { connect_ends_of(links, link) }
 
   claim leader(links, leader(others, node)) == leader(links, node)

@@ -98,6 +98,23 @@ proof fn heavy_first_is_greedy(all: [RankedLink], least: F64) {
   permutation_partition(all, ranked => ranked.is_heavy(least), ranked => not ranked.is_heavy(least))
 }
 
+// The heavy links leave apart the ends of a light one that's in the forest.
+pub proof fn light_link_joins_heavy_pieces(all: [RankedLink], at: Int, least: F64) {
+  require is_grown_for(all, least), 0 <= at < all.size
+  require all[at].is_in_forest, not all[at].is_heavy(least)
+
+  spec heavy = links_of(all.filter(ranked => ranked.is_heavy(least)))
+
+  claim not pieces.connect_ends_of(heavy, all[at].link)
+
+  tried = ranking.tried_before(links_of(all), at, least, false)
+  greedy_in_turn(all, all.size, least, true)
+  prove identical(tried[..heavy.size], heavy)
+  pieces.links_connect_their_ends(tried)
+  pieces.connect_as_much(tried, heavy, all[at].link.source)
+  pieces.connect_as_much(tried, heavy, all[at].link.target)
+}
+
 proof fn greedy_forest_crosses(all: [RankedLink], top: Int, split: Split) {
   require forest_is_greedy(all), 0 <= top <= all.size
   require every ranked in all {

@@ -22,7 +22,7 @@ spec fn Network.spells(self, edges: [Survivor], numbered: [Link]) -> Bool {
     }
 }
 
-proof fn spell_all(network: Network, all: [Survivor]) {
+internal proof fn spell_all(network: Network, all: [Survivor]) {
   require network.survivors(1.0) returns _, identical(network.survivors(1.0), all)
 
   claim network.spells(all, ranking.links_of(network.ranked))
@@ -47,6 +47,71 @@ proof fn spell_survivors(
     .filter(ranked => ranked.is_kept(threshold, least, preserve))
 
   claim network.spells(kept, ranking.links_of(chosen))
+}
+
+// Each survivor is one of the network's edges, with at most its mark changed.
+internal proof fn survivors_are_edges(
+  network: Network,
+  threshold: Threshold,
+  least: LeastWeight,
+  preserve: Bool,
+  kept: [Survivor],
+  all: [Survivor],
+) {
+  require network.survivors_with_least_weight(threshold, least, preserve) returns _
+  require identical(network.survivors_with_least_weight(threshold, least, preserve), kept)
+  require network.survivors(1.0) returns _, identical(network.survivors(1.0), all)
+
+  claim every survivor in kept {
+    any edge in all {
+      identical(survivor, Survivor { ..edge, is_connector: survivor.is_connector })
+    }
+  }
+
+  spell_all(network, all)
+  regrown = ranking.regrown(network.ranked, least)
+  chosen = regrown.filter(ranked => ranked.is_kept(threshold, least, preserve))
+  prove every ranked in chosen {
+    any at in 0..all.size {
+      identical(ranked, RankedLink { ..network.ranked[at], is_in_forest: ranked.is_in_forest })
+    }
+  }
+
+  prove every at, survivor in kept {
+    identical(survivor, network.survivor(chosen[at], threshold, least))
+  }
+}
+
+internal proof fn kept_are_in_order(
+  network: Network,
+  threshold: Threshold,
+  least: LeastWeight,
+  preserve: Bool,
+) {
+  claim ranking.is_in_order(
+    ranking.regrown(network.ranked, least)
+      .filter(ranked => ranked.is_kept(threshold, least, preserve))
+  )
+
+  spanning.regrown_is_grown(network.ranked, least)
+}
+
+internal proof fn kept_stay_kept(
+  network: Network,
+  tight: Threshold,
+  loose: Threshold,
+  least: LeastWeight,
+  preserve: Bool,
+) {
+  require tight <= loose
+
+  spec regrown = ranking.regrown(network.ranked, least)
+
+  claim every ranked in regrown.filter(ranked => ranked.is_kept(tight, least, preserve)) {
+    any other in regrown.filter(other => other.is_kept(loose, least, preserve)) {
+      identical(ranked, other)
+    }
+  }
 }
 
 proof fn connected_by_name(
@@ -90,6 +155,15 @@ internal spec fn has_no_repeat(edges: [Survivor], direction: Direction) -> Bool 
 spec fn have_same_ends(a: Survivor, b: Survivor, direction: Direction) -> Bool {
   (a.source == b.source and a.target == b.target)
     or (direction is :undirected and a.source == b.target and a.target == b.source)
+}
+
+internal proof fn distinct_by_number(network: Network, direction: Direction, all: [Survivor]) {
+  require network.survivors(1.0) returns _, identical(network.survivors(1.0), all)
+  require has_no_repeat(all, direction)
+
+  claim links.are_distinct(ranking.links_of(network.ranked), direction)
+
+  spell_all(network, all)
 }
 
 internal proof fn distinct_by_name(
@@ -238,6 +312,56 @@ internal proof fn forest_crosses(network: Network, one_side: [Text]) {
   prove every ranked in network.ranked {
     split.is_crossed_by(ranked.link) == network.crosses(ranked, one_side)
   }
+}
+
+internal proof fn regrown_forest_crosses(network: Network, least: LeastWeight, one_side: [Text]) {
+  spec regrown = ranking.regrown(network.ranked, least)
+
+  claim if any ranked in network.ranked { network.crosses(ranked, one_side) } {
+    any ranked in regrown { ranked.is_in_forest and network.crosses(ranked, one_side) }
+  }
+
+  spanning.regrown_is_grown(network.ranked, least)
+  spanning.grown_forest_spans(regrown, least)
+  split = Split { one_side: network.nodes.ids_of(one_side) }
+  prove every at, ranked in network.ranked {
+    network.crosses(ranked, one_side) == network.crosses(regrown[at], one_side)
+  }
+
+  prove every ranked in regrown {
+    split.is_crossed_by(ranked.link) == network.crosses(ranked, one_side)
+  }
+}
+
+internal proof fn light_forest_joins_heavy_pieces(
+  network: Network,
+  least: LeastWeight,
+  heavy: [Survivor],
+) {
+  require network.survivors_with_least_weight(1.0, least) returns _
+  require identical(network.survivors_with_least_weight(1.0, least), heavy)
+
+  spec nodes = network.nodes
+  spec regrown = ranking.regrown(network.ranked, least)
+
+  claim every ranked in regrown { max(ranked.link.source, ranked.link.target) < nodes.count() }
+  claim every at, ranked in regrown {
+    if ranked.is_in_forest and not ranked.is_heavy(least) {
+      not are_connected(heavy, nodes.name(ranked.link.source), nodes.name(ranked.link.target))
+    }
+  } by {
+    numbered = ranking.links_of(regrown.filter(other => other.is_heavy(least)))
+    spanning.light_link_joins_heavy_pieces(regrown, at, least)
+    connected_by_name(network, heavy, numbered, ranked.link.source, ranked.link.target)
+  }
+
+  spanning.regrown_is_grown(network.ranked, least)
+  spell_survivors(network, 1.0, least, false, heavy)
+  filter_same(
+    regrown,
+    ranked => ranked.is_kept(1.0, least, false),
+    ranked => ranked.is_heavy(least),
+  )
 }
 
 spec fn Network.crosses(self, ranked: RankedLink, one_side: [Text]) -> Bool {
