@@ -469,7 +469,6 @@ pub proof fn least_weight_doubles_no_edge(
   }
 
   if network.survivors(1.0) returns all and backbone.has_no_repeat(all, direction) {
-    backbone.distinct_by_number(network, direction, all)
     backbone.distinct_by_name(network, direction, threshold, least, preserve)
   }
 }

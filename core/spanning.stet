@@ -38,8 +38,6 @@ pub proof fn regrown_is_unchanged(all: [RankedLink], least: F64) {
 
   prove every at in 0..all.size {
     identical(ranking.tried_before(links_of(all), at, least, true), links_of(all)[..at])
-  } by {
-    filter_all(links_of(all)[..at], link => link.weight >= least)
   }
 }
 
@@ -60,8 +58,6 @@ proof fn greedy_with_one_more(all: [RankedLink], next: RankedLink) {
   require next.is_in_forest == not pieces.connect_ends_of(links_of(all), next.link)
 
   claim forest_is_greedy(all + [next])
-
-  prove every at in 0..=all.size { identical(links_of(all + [next])[..at], links_of(all)[..at]) }
 }
 
 proof fn greedy_in_turn(all: [RankedLink], at: Int, least: F64, is_heavy: Bool) {
@@ -77,12 +73,9 @@ proof fn greedy_in_turn(all: [RankedLink], at: Int, least: F64, is_heavy: Bool) 
   if at > 0 {
     before = in_turn(all, at - 1, least, is_heavy)
     greedy_in_turn(all, at - 1, least, is_heavy)
-    ranking.one_more_is_tried(links_of(all), at - 1, least, is_heavy)
     if all[at - 1].is_heavy(least) == is_heavy {
       prove identical(tried, before + [all[at - 1]])
       greedy_with_one_more(before, all[at - 1])
-    } else {
-      prove identical(tried, before)
     }
   } else if not is_heavy {
     greedy_in_turn(all, all.size, least, true)
@@ -95,7 +88,6 @@ proof fn heavy_first_is_greedy(all: [RankedLink], least: F64) {
   claim forest_is_greedy(heavy_first(all, least)) and is_permutation(heavy_first(all, least), all)
 
   greedy_in_turn(all, all.size, least, false)
-  permutation_partition(all, ranked => ranked.is_heavy(least), ranked => not ranked.is_heavy(least))
 }
 
 // The heavy links leave apart the ends of a light one that's in the forest.
@@ -108,8 +100,6 @@ pub proof fn light_link_joins_heavy_pieces(all: [RankedLink], at: Int, least: F6
   claim not pieces.connect_ends_of(heavy, all[at].link)
 
   tried = ranking.tried_before(links_of(all), at, least, false)
-  greedy_in_turn(all, all.size, least, true)
-  prove identical(tried[..heavy.size], heavy)
   pieces.links_connect_their_ends(tried)
   pieces.connect_as_much(tried, heavy, all[at].link.source)
   pieces.connect_as_much(tried, heavy, all[at].link.target)
@@ -146,7 +136,6 @@ pub proof fn grown_forest_spans(all: [RankedLink], least: F64) {
     }
   } by {
     greedy_forest_crosses(tried, tried.size, split)
-    prove every ranked in tried { not split.is_crossed_by(ranked.link) }
   }
 }
 
@@ -162,9 +151,6 @@ proof fn top_ranks_pass(all: [RankedLink], threshold: F64, least: F64) {
   if all.last() is some(last) {
     before = all[..all.size - 1]
     top_ranks_pass(before, threshold, least)
-    if last.passes(threshold, least) {
-      filter_same(all, ranked => ranked.passes(threshold, least), ranked => ranked.is_heavy(least))
-    }
   }
 }
 
@@ -219,7 +205,6 @@ pub proof fn no_rival_is_smaller(
 
   count_passing_pieces(all, threshold, least, node_count)
   count_all_pieces(all, least, node_count)
-  prove identical((passing + rival)[..passing.size], passing)
   pieces.each_link_removes_one_at_most(passing + rival, passing.size, node_count)
   pieces.leave_no_more_pieces(passing + rival, links_of(all), node_count)
 }
@@ -253,11 +238,6 @@ pub proof fn count_kept_pieces(
     pieces.leave_no_more_pieces(links_of(all), kept, node_count)
     count_all_pieces(all, least, node_count)
   } else {
-    filter_same(
-      all,
-      ranked => ranked.is_kept(threshold, least, preserve),
-      ranked => ranked.passes(threshold, least),
-    )
     count_passing_pieces(all, threshold, least, node_count)
   }
 }

@@ -157,15 +157,6 @@ spec fn have_same_ends(a: Survivor, b: Survivor, direction: Direction) -> Bool {
     or (direction is :undirected and a.source == b.target and a.target == b.source)
 }
 
-internal proof fn distinct_by_number(network: Network, direction: Direction, all: [Survivor]) {
-  require network.survivors(1.0) returns _, identical(network.survivors(1.0), all)
-  require has_no_repeat(all, direction)
-
-  claim links.are_distinct(ranking.links_of(network.ranked), direction)
-
-  spell_all(network, all)
-}
-
 internal proof fn distinct_by_name(
   network: Network,
   direction: Direction,
@@ -252,8 +243,6 @@ proof fn no_rival_by_name(
     weight: edge.weight,
   })
 
-  prove network.spells(rival, rival_links)
-  prove network.spells(passing + rival, passing_links + rival_links)
   prove every link in ranking.links_of(regrown) {
     pieces.connect_ends_of(passing_links + rival_links, link)
   } by {
@@ -321,7 +310,6 @@ internal proof fn regrown_forest_crosses(network: Network, least: LeastWeight, o
     any ranked in regrown { ranked.is_in_forest and network.crosses(ranked, one_side) }
   }
 
-  spanning.regrown_is_grown(network.ranked, least)
   spanning.grown_forest_spans(regrown, least)
   split = Split { one_side: network.nodes.ids_of(one_side) }
   prove every at, ranked in network.ranked {
@@ -355,13 +343,7 @@ internal proof fn light_forest_joins_heavy_pieces(
     connected_by_name(network, heavy, numbered, ranked.link.source, ranked.link.target)
   }
 
-  spanning.regrown_is_grown(network.ranked, least)
   spell_survivors(network, 1.0, least, false, heavy)
-  filter_same(
-    regrown,
-    ranked => ranked.is_kept(1.0, least, false),
-    ranked => ranked.is_heavy(least),
-  )
 }
 
 spec fn Network.crosses(self, ranked: RankedLink, one_side: [Text]) -> Bool {
@@ -494,11 +476,6 @@ proof fn nodes_by_name(
 
   claim network.linked_count(kept) == range_list(0, network.nodes.count())
     .count(node => curve.keeps_node(all, node, threshold, least, preserve))
-
-  prove every at, edge in kept {
-    network.nodes.find(edge.source) == chosen[at].link.source
-      and network.nodes.find(edge.target) == chosen[at].link.target
-  }
 
   prove every at, name in network.nodes.all() {
     curve.keeps_node(all, at, threshold, least, preserve)
