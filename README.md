@@ -51,12 +51,36 @@ for pair in network.survivors(0.05):
 | `Network.from_stratified_memberships(memberships, strata, correction)` | Finds the same pairs and weights, and scores them within [strata](#strata). It fails with `InvalidLabels` if you give labels and a group has none or several. |
 | `survivors(threshold, preserve_connectivity)` | Returns the edges whose `adjusted_p_value` is at most the threshold, most surprising first. Each also has its `source`, `target`, `weight`, `p_value` and `is_connector`, and a pair of items has `expected_shared`, the number of groups that chance would have it share on average. That's none for a weighted edge. A threshold is from 0 to 1, and 1 returns every edge. |
 | `curve(preserve_connectivity)` | Returns the `edges`, `connectors`, `nodes`, `components` and `weight_share` that remain at 0, at 1, and at each `threshold` where more edges pass. |
+| `survivors_with_least_weight(threshold, least_weight, preserve_connectivity)`, `curve_with_least_weight(least_weight, preserve_connectivity)` | The same two calls, where an edge passes only if it also has the [least weight](#a-least-weight). |
 | `node_count()`, `edge_count()` | Give the size of the whole network. |
 | `stratum_count()`, `lone_group_count()` | Give the number of strata, and of groups that are alone in theirs. Memberships without strata have one stratum. Both are 0 for weighted edges, and for no memberships. |
 
 With `preserve_connectivity: true`, nodes that were connected stay connected, ignoring direction. The fewest edges that will do it are added, the most surprising first, and are marked as connectors.
 
-`expected_shared` is a survivor's seventh field, and is new. Code that has to list all of them, as when Python unpacks a survivor as a tuple, needs to add it.
+`expected_shared` is a survivor's seventh field. Code that has to list all of them, as when Python unpacks a survivor as a tuple, needs to include it.
+
+## A least weight
+
+Some edges are surprising but too slight to act on. With a least weight, an edge passes only if its adjusted p-value is at most the threshold, and its weight is at least the least weight. You can try several without scoring again.
+
+```python
+from stet_backbone import Membership, Network
+
+papers = {"ann": [1, 2], "bo": [1, 2], "cy": [3, 4, 5], "dee": [3, 4, 5], "eve": range(6, 21)}
+network = Network.from_memberships(
+    Membership(author, f"paper {number}") for author in papers for number in papers[author]
+)
+print(len(network.survivors(0.05)))  # 2
+for pair in network.survivors_with_least_weight(0.05, 3):
+    print(pair.source, pair.target, pair.weight)  # cy dee 3.0
+print(network.curve_with_least_weight(3)[-1].weight_share)  # 0.6
+```
+
+In Stet, write `network.survivors_with_least_weight(0.05, 3.0)`. A least weight is any finite number from 0 up, and any other is refused, as a threshold above 1 is.
+
+Light edges still count in the scoring, in the correction, in `node_count()` and `edge_count()`, and in the total that `weight_share` is a share of. They add no point to the curve.
+
+If you preserve connectivity, **a connector may be lighter than your least weight.** That happens only where no edges that are heavy enough connect its ends. Those are chosen first, even over a light edge that's more surprising, so that tightening the threshold still never adds an edge.
 
 ## Scores
 
@@ -111,6 +135,8 @@ Strata have two limits:
 
 Scoring 2 million edges takes about half a second, and 50 million about 11 seconds. Allow 100 bytes for each edge while it's scored, beside your input, or up to 300 for weighted edges from Python.
 
+At 50 million edges, a call with a least weight takes about half a second or less, unless it returns most of them. For the curve, or to preserve connectivity, it needs another 40 bytes for each edge while it runs.
+
 By size, 100,000 baskets of 2 to 40 among 5,000 items make 11 million edges, and take about 40 seconds on one core, against 4 without strata. The whole program peaks at 1.3 GB, or 1.7 GB from Python. With some items far more popular than others, it took 17 to 34 seconds. Time grows with the number of strata that a pair's items are both in: the same baskets take 11 seconds with 10 labels, and two minutes with 1,000 labels, or by size and 10 labels together.
 
 Every pair that shares a group is an edge, so one group of 10,000 items makes 50 million, and one of 100,000 needs some 500 GB. Nothing is refused for its size. In Python, a call inside `with stet_backbone.limits(memory=10**9):` raises `TooLarge` before it can use more bytes than that. Pairs that share many groups take longer: 2 million pairs that share 2,500 each take about 20 seconds.
@@ -128,6 +154,7 @@ These hold for every call that returns, at any size. The claims are in proved.st
 - **Marks.** A survivor is marked as a connector exactly when it didn't pass, and there are none unless you ask.
 - **Connectivity.** If you preserve it, nodes that your edges or memberships connected stay connected. No smaller choice of edges would join up those that pass, and an edge is a connector only if all those ranked above it leave its ends apart.
 - **The curve.** Its thresholds rise from 0 to 1, with a point between them only where more edges pass. At any threshold, the last point that isn't above it has the survivors' exact `edges`, `connectors`, `nodes` and `components`.
+- **A least weight.** It changes no survivor's weight, p-values or expected number, and a least weight of 0 gives exactly the answers that none does. Every edge that passes both the threshold and the least weight survives, and none is returned twice. Order, Marks and The curve hold as above, with that meaning of passing. If you preserve connectivity, connected nodes stay connected by the fewest connectors, and a light edge is kept only if all the heavy ones leave its ends apart.
 
 The proofs take the scores as they come. They'd all hold with a wrong p-value or the wrong correction, and they don't show that a call can't panic or run out of memory. They stop at the Stet calls, so they don't cover the Python wrapper.
 
@@ -138,10 +165,11 @@ The proofs take the scores as they come. They'd all hold with a wrong p-value or
 - That taking out a group that's alone in its stratum changes no uncorrected p-value, even in its last bit.
 - The curve's `weight_share`.
 - The order of edges with the same p-value, which decides between equally good connectors.
+- That, with a least weight, the connectors are the most surprising heavy edges that will do, and then the most surprising light ones.
 - That the order of the input makes no difference.
 - The defaults, a refusal's wording, and that it names the later of two repeats.
 - Calls from Python, networks of 2 million edges, and the 100,000 baskets, which are run by hand from slow/baskets.stet.
 
 ## What's checked at run time
 
-A call is stopped if any of these is false: that a threshold is from 0 to 1, that every p-value is from 0 to 1 before it's corrected, that no item is in more of a stratum's groups than there are, and that indexes and integer arithmetic are in range.
+A call is stopped if any of these is false: that a threshold is from 0 to 1, that a least weight is finite and at least 0, that every p-value is from 0 to 1 before it's corrected, that no item is in more of a stratum's groups than there are, and that indexes and integer arithmetic are in range.
