@@ -143,20 +143,21 @@ Every pair that shares a group is an edge, so one group of 10,000 items makes 50
 
 ## What's proved
 
-These hold for every call that returns, at any size. The claims are in proved.stet and backbone.stet.
+These hold at any size, whatever strata or least weight you choose, unless a rule says otherwise. An edge *passes* if its adjusted p-value is at most the threshold, and its weight is at least any least weight that you gave. The claims are in proved.stet and backbone.stet.
 
-- **Input.** A list of edges is refused exactly when it has a bad weight, a loop or a repeat. The refusal names an edge that you gave, and that has that flaw. The nodes are just the names that you gave.
-- **Labels.** A call with strata is refused exactly when you give labels and some group has none or several. The refusal names the first such group in sorted order, and says rightly which.
-- **Nothing is lost or doubled.** A threshold of 1 returns every edge with weight, and every pair that shares a group. At any threshold, an edge survives if its adjusted p-value passes, and none is returned twice.
+- **Input.** A list of edges is refused exactly when it has a bad weight, an edge from a node to itself, or a repeated edge. An edge of weight 0 is never at fault. The refusal names an edge that you gave, and that has that flaw. The nodes are just the ends or the items that you named.
+- **Labels.** A call with strata is refused exactly when you give labels and some group has none or several. The refusal names the first such group in sorted order, and says whether it has none or several.
+- **Nothing is lost or doubled.** Every edge that passes survives, and none is returned twice. Without a least weight, a threshold of 1 returns every edge that weighs more than 0, and every pair that shares a group.
 - **Weights.** Every survivor of weighted edges is an edge that you gave, with exactly its weight. Every survivor of memberships joins two items that share a group, and is weighted by exactly the number of different groups that they share.
-- **Strata.** All that's said here of memberships holds whatever strata you choose, so the pairs and their weights are the same. If `stratum_count()` is 1, the network is exactly the one that you get without strata.
+- **Strata.** They change neither the network's pairs nor their weights. If `stratum_count()` is 1, the network is exactly the one that you get without strata.
+- **A least weight.** It changes no survivor's weight, p-values or `expected_shared`. A least weight of 0 gives exactly the answers that you get without one.
 - **Order.** Survivors come in ascending order of both p-values. Tightening the threshold never adds an edge, with or without connectors.
 - **Marks.** A survivor is marked as a connector exactly when it didn't pass, and there are none unless you ask.
-- **Connectivity.** If you preserve it, nodes that your edges or memberships connected stay connected. No smaller choice of edges would join up those that pass, and an edge is a connector only if all those ranked above it leave its ends apart.
+- **Connectivity.** If you preserve it, nodes that were connected stay connected, by the fewest connectors that will do. That ignores direction, so a directed network may lose its route from one node to another.
+- **Which edges are connectors.** Without a least weight, an edge is a connector only if the edges before it in `survivors(1.0)` don't connect its ends. With one, an edge that's too light is a connector only if the edges that are heavy enough don't connect its ends.
 - **The curve.** Its thresholds rise from 0 to 1, with a point between them only where more edges pass. At any threshold, the last point that isn't above it has the survivors' exact `edges`, `connectors`, `nodes` and `components`.
-- **A least weight.** It changes no survivor's weight, p-values or expected number, and a least weight of 0 gives exactly the answers that none does. Every edge that passes both the threshold and the least weight survives, and none is returned twice. Order, Marks and The curve hold as above, with that meaning of passing. If you preserve connectivity, connected nodes stay connected by the fewest connectors, and a light edge is kept only if all the heavy ones leave its ends apart.
 
-The proofs take the scores as they come. They'd all hold with a wrong p-value or the wrong correction, and they don't show that a call can't panic or run out of memory. They stop at the Stet calls, so they don't cover the Python wrapper.
+The scores themselves aren't proved: every rule above would still hold with a wrong p-value or the wrong correction. Nor do the proofs show that a call finishes, without a panic and without running out of memory. They stop at the Stet calls, so they don't cover the wrappers for Python or other languages.
 
 ## What's only tested
 
@@ -168,7 +169,8 @@ The proofs take the scores as they come. They'd all hold with a wrong p-value or
 - That, with a least weight, the connectors are the most surprising heavy edges that will do, and then the most surprising light ones.
 - That the order of the input makes no difference.
 - The defaults, a refusal's wording, and that it names the later of two repeats.
-- Calls from Python, networks of 2 million edges, and the 100,000 baskets, which are run by hand from slow/baskets.stet.
+- Calls from Python. No test calls the package from C, Rust, Go or JavaScript.
+- Networks of 2 million edges, and the 100,000 baskets. The baskets are run by hand, from slow/baskets.stet.
 
 ## What's checked at run time
 
