@@ -139,7 +139,7 @@ At 50 million edges, a call with a least weight takes about half a second or les
 
 By size, 100,000 baskets of 2 to 40 among 5,000 items make 11 million edges, and take about 40 seconds on one core, against 4 without strata. The whole program peaks at 1.3 GB, or 1.7 GB from Python. With some items far more popular than others, it took 17 to 34 seconds. Time grows with the number of strata that a pair's items are both in: the same baskets take 11 seconds with 10 labels, and two minutes with 1,000 labels, or by size and 10 labels together.
 
-Every pair that shares a group is an edge, so one group of 10,000 items makes 50 million, and one of 100,000 needs some 500 GB. Nothing is refused for its size. In Python, a call inside `with stet_backbone.limits(memory=10**9):` raises `TooLarge` before it can use more bytes than that. Pairs that share many groups take longer: 2 million pairs that share 2,500 each take about 20 seconds.
+Every pair that shares a group is an edge, so one group of 10,000 items makes 50 million, and one of 100,000 needs some 500 GB. Nothing is refused for its size. In Python, a call inside `with stet_backbone.limits(memory=10**9):` raises `TooLarge` before it can use more bytes than that. Pairs that share many groups take longer: 2 million pairs that share 2,500 each take about 20 seconds without strata, 5 minutes with 10 labels, and 14 minutes by size, in 149 strata.
 
 ## What's proved
 
