@@ -1,5 +1,5 @@
 // Checks every answer against the models, on networks too large to draw an edge at a time.
-import backbone { Correction, CurvePoint, Edge, Membership, Network, Survivor }
+import backbone { Correction, CurvePoint, Edge, GroupLabel, Membership, Network, Strata, Survivor }
 import random
 import ./model
 import ./samples { Sorting, edge, odd_thresholds }
@@ -145,6 +145,7 @@ test "larger memberships in strata agree with the models" (
   items = Set.of(memberships.map(given => given.item)).keys().sorted()
   groups_of = items.map(item => model.groups_of(memberships, item))
   strata = model.strata_of(memberships, sorting.strata())
+  shareable = model.shareable_strata_of(memberships, sorting.strata())
   network = Network.from_stratified_memberships(memberships, sorting.strata(), correction)
   found = Map.of(network.survivors(1.0), kept => ((kept.source, kept.target), kept))
 
@@ -159,7 +160,7 @@ test "larger memberships in strata agree with the models" (
 
       linked += 1
       kept = found[(items[first], items[second])]
-      chances = model.sharing_chances(strata, of_first, of_second)
+      chances = model.sharing_chances(shareable, of_first, of_second)
       tested.push(chances[shared..].sum())
       expect kept.weight == F64(shared) and model.is_close(kept.p_value, chances[shared..].sum())
       if chances[..shared].sum() == 0.0 { expect kept.p_value == 1.0 }
@@ -188,6 +189,30 @@ test "taking out a group that's alone in its stratum changes no p-value by a bit
       expect kept.p_value == before[(kept.source, kept.target)]
     }
   }
+}
+
+// A solo group's member may be in other groups or in none, and may be named twice.
+test "by size or by both, groups with one member change no p-value or expected number by a bit" (
+  shape: Shape,
+  sorting: Sorting,
+  soloists: List<u8>,
+) {
+  drawn = shape.memberships()
+  joint =
+    drawn.filter(ours => drawn.any(other => other.group == ours.group and other.item != ours.item))
+  var more = copy drawn, labels = sorting.labels()
+  for at, item in soloists {
+    more.grow_by(1 + at % 2, Membership { item: "{item % 120}", group: "solo {at}" })
+    labels.push(GroupLabel { group: "solo {at}", label: "{at % 13}" })
+  }
+
+  strata: Strata = if sorting.likeness is :size { :by_size } else { :by_both(labels) }
+  expect uncorrected_scores(drawn, strata) == uncorrected_scores(joint, strata)
+  expect uncorrected_scores(more, strata) == uncorrected_scores(joint, strata)
+}
+
+fn uncorrected_scores(memberships: [Membership], strata: Strata) -> List<Survivor> {
+  Network.from_stratified_memberships(memberships, strata, :uncorrected).survivors(1.0)
 }
 
 test "one stratum gives exactly the answers of no strata, even beside a lone group" (

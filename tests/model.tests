@@ -62,7 +62,7 @@ pub fn hypergeometric(groups: Int, first: Int, second: Int, shared: Int) -> F64 
 pub fn strata_of(memberships: [Membership], strata: Strata) -> List<Set<Text>> {
   var found = Map<(Text?, Int?), Set<Text>>()
   for group in Set.of(memberships.map(given => given.group)) {
-    size = Set.of(memberships.filter(given => given.group == group).map(given => given.item)).size
+    size = size_of(memberships, group)
     likeness: (Text?, Int?) = match strata {
       :by_size => (none, size)
       :by_label(labels) => (labels.first_where(given => given.group == group)?.label, none)
@@ -73,6 +73,18 @@ pub fn strata_of(memberships: [Membership], strata: Strata) -> List<Set<Text>> {
   }
 
   found.values()
+}
+
+// Returns the groups of each stratum that chance could have two items share. By size or by both,
+// that leaves out the groups with one member.
+pub fn shareable_strata_of(memberships: [Membership], strata: Strata) -> List<Set<Text>> {
+  strata_of(memberships, strata).map(groups => {
+    Set.of(groups.keys().filter(group => strata is :by_label(_) or size_of(memberships, group) > 1))
+  })
+}
+
+fn size_of(memberships: [Membership], group: Str) -> Int {
+  Set.of(memberships.filter(given => given.group == group).map(given => given.item)).size
 }
 
 // Returns the chance that items with these groups would share 0 groups, 1 group, and so on.

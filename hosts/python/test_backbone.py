@@ -82,11 +82,12 @@ class BackboneTest(unittest.TestCase):
         memberships = [Membership(item, str(g)) for item, groups in groups_of.items() for g in groups]
         labels = [GroupLabel(str(g), str(g % 3)) for g in range(1000)]
         size_of = [sum(g in groups for groups in groups_of.values()) for g in range(1000)]
+        solo = {g for g in range(1000) if size_of[g] == 1}
 
-        for choice, key in [
-            (Strata.by_size, lambda g: size_of[g]),
-            (Strata.by_label(labels), lambda g: g % 3),
-            (Strata.by_both(labels), lambda g: (g % 3, size_of[g])),
+        for choice, key, left_out in [
+            (Strata.by_size, lambda g: size_of[g], solo),
+            (Strata.by_label(labels), lambda g: g % 3, set()),
+            (Strata.by_both(labels), lambda g: (g % 3, size_of[g]), solo),
         ]:
             strata = [{g for g in range(1000) if key(g) == k} for k in set(map(key, range(1000)))]
             network = Network.from_stratified_memberships(memberships, choice)
@@ -94,7 +95,7 @@ class BackboneTest(unittest.TestCase):
             self.assertEqual(network.lone_group_count(), sum(len(groups) == 1 for groups in strata))
             for pair in network.survivors(1):
                 first, second = groups_of[pair.source], groups_of[pair.target]
-                ways = ways_to_share(strata, first, second)
+                ways = ways_to_share([groups - left_out for groups in strata], first, second)
                 p_value = Fraction(sum(ways[len(first & second) :]), sum(ways))
                 mean = Fraction(sum(count * n for count, n in enumerate(ways)), sum(ways))
                 self.assertEqual(pair.weight, len(first & second))
