@@ -124,6 +124,8 @@ for pair in network.survivors(0.05):
 
 By chance, each item joins as many of each stratum's groups as it really did, at random, and independently in each stratum. A pair's p-value is the chance that it would then share at least as many groups in total. That's worked out with no sampling or approximate distribution, and is good to nine significant digits down to 1e-300. A pair that couldn't have shared fewer gets exactly 1.
 
+Nobody can share a group with one member, such as a solo paper. So by size or by both, it adds nothing to any pair's `p_value` or `expected_shared`. It still counts among the strata and the lone groups, and its item counts as a node and in the correction. Without strata, and by label alone, it's a group like any other.
+
 If you give labels, every group needs exactly one, or the call names the first group in sorted order that has none or several. Labels are compared byte for byte. A repeated one counts once, and those for a group that no membership names are ignored.
 
 Strata have two limits:
@@ -149,7 +151,7 @@ These hold at any size, whatever strata or least weight you choose, unless a rul
 - **Labels.** A call with strata is refused exactly when you give labels and some group has none or several. The refusal names the first such group in sorted order, and says whether it has none or several.
 - **Nothing is lost or doubled.** Every edge that passes survives, and none is returned twice. Without a least weight, a threshold of 1 returns every edge that weighs more than 0, and every pair that shares a group.
 - **Weights.** Every survivor of weighted edges is an edge that you gave, with exactly its weight. Every survivor of memberships joins two items that share a group, and is weighted by exactly the number of different groups that they share.
-- **Strata.** They change neither the network's pairs nor their weights. If `stratum_count()` is 1, the network is exactly the one that you get without strata.
+- **Strata.** They change neither the network's pairs nor their weights. If `stratum_count()` is 1, every call gives exactly the answer that it gives without strata.
 - **A least weight.** It changes no survivor's weight, p-values or `expected_shared`. A least weight of 0 gives exactly the answers that you get without one.
 - **Order.** Survivors come in ascending order of both p-values. Tightening the threshold never adds an edge, with or without connectors.
 - **Marks.** A survivor is marked as a connector exactly when it didn't pass, and there are none unless you ask.
@@ -164,6 +166,7 @@ The scores themselves aren't proved: every rule above would still hold with a wr
 - The p-values and the corrections, against textbook versions, exact arithmetic and pure noise, with strata and without. Drawn networks have up to 100 nodes, and one hub has 50,000 edges.
 - That groups are sorted into the right strata, and `stratum_count`, `lone_group_count` and `expected_shared`.
 - That taking out a group that's alone in its stratum changes no uncorrected p-value, even in its last bit.
+- That, by size or by both, adding or taking out a group with one member changes no uncorrected p-value or `expected_shared`, even in its last bit.
 - The curve's `weight_share`.
 - The order of edges with the same p-value, which decides between equally good connectors.
 - That, with a least weight, the connectors are the most surprising heavy edges that will do, and then the most surprising light ones.

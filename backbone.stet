@@ -144,7 +144,7 @@ export fn Network.from_memberships(
 
   members = Roster.new(memberships)
   stratum_of = List.filled(members.groups.count(), StratumId(0))
-  score_pairs(memberships, members, stratum_of, correction)
+  score_pairs(memberships, members, stratum_of, Set(), correction)
 }
 
 // Finds the same pairs as `from_memberships`, but has chance work within each stratum of groups.
@@ -155,9 +155,11 @@ export fn Network.from_stratified_memberships(
 ) -> Network fails InvalidLabels {
   claim if succeeds { result.has_pairs_of(memberships) }
 
-  // One stratum is the same as none, to the last bit.
+  // One stratum is the same as none, to the last bit. If it's left out, there's no pair to score.
   claim if succeeds and result.stratum_count() <= 1 {
-    if Network.from_memberships(memberships, correction) returns plain { identical(result, plain) }
+    if Network.from_memberships(memberships, correction) returns plain {
+      identical(result, plain) or are_alike_and_edgeless(result, plain)
+    }
   }
 
   // Just the bad lists of labels are refused, and a refusal names the first group that's at fault.
@@ -177,7 +179,8 @@ export fn Network.from_stratified_memberships(
     identical(stratum_of, List.filled(members.groups.count(), StratumId(0)))
   }
 
-  score_pairs(memberships, members, stratum_of, correction)
+  left_out = stratify.left_out(strata, members, stratum_of)
+  score_pairs(memberships, members, stratum_of, left_out, correction)
 }
 
 // The memberships themselves are only for the proofs.
@@ -185,6 +188,7 @@ fn score_pairs(
   memberships: [Membership],
   take members: Roster,
   stratum_of: [StratumId],
+  left_out: Set<StratumId>,
   correction: Correction,
 ) -> Network {
   proved require members.holds(memberships)
@@ -194,11 +198,15 @@ fn score_pairs(
 
   claim result.has_pairs_of(memberships)
   claim every stratum in stratum_of { stratum < result.stratum_count() }
+  claim identical(result.nodes, (old members).items)
+  claim if (old members).has_only_solo_groups() { result.ranked.is_empty() }
+  claim result.margins is some(kept) and kept.has_sizes_of(stratum_of)
 
   var found = members.to_links()
   proof roster.links_match_memberships(members, memberships, found)
+  proof roster.solo_groups_make_no_link(members, memberships, found)
   links.sort_heaviest_first(edit found)
-  chance = Margins.new(members.groups_of, stratum_of)
+  chance = Margins.new(members.groups_of, stratum_of, left_out)
   p_values = chance.p_values(found)
 
   // Any pair could have come to share a group by chance, so those that share none count too.
@@ -206,6 +214,15 @@ fn score_pairs(
   family = Family { candidates: item_count * (item_count - 1) / 2, tests_per_candidate: 1 }
   ranked = rank(found, p_values, family, correction)
   Network { nodes: members.items, ranked, margins: chance }
+}
+
+// No call can tell two such networks apart.
+spec fn are_alike_and_edgeless(a: Network, b: Network) -> Bool {
+  a.ranked.is_empty()
+    and b.ranked.is_empty()
+    and identical(a.nodes, b.nodes)
+    and a.stratum_count() == b.stratum_count()
+    and a.lone_group_count() == b.lone_group_count()
 }
 
 // Whether it has just these items, and each pair that shares a group once, with its exact count.

@@ -21,21 +21,23 @@ pub type Margins {
   },
     every at in 1..starts.size { starts[at - 1] <= starts[at] <= tallies.size }
 
-// Takes each item's groups, and each group's stratum.
-pub fn Margins.new(groups_of: [List<NodeId>], stratum_of: [StratumId]) -> Margins {
+// Takes each item's groups, and each group's stratum. A stratum that's left out is still counted,
+// but no item is in it. No two items may share one of its groups.
+pub fn Margins.new(
+  groups_of: [List<NodeId>],
+  stratum_of: [StratumId],
+  left_out: Set<StratumId>,
+) -> Margins {
   claim result.item_count() == groups_of.size
   claim every stratum in stratum_of { stratum < result.stratum_count() }
+  claim result.has_sizes_of(stratum_of)
 
-  var stratum_sizes = List<Size>()
-  for stratum in stratum_of {
-    stratum_sizes.grow_to(Int(stratum) + 1, 0)
-    stratum_sizes[stratum] += 1
-  }
-
+  stratum_sizes = sizes_of(stratum_of)
   var tallies = List<Tally>(), starts: List<Size> = [0], strata = List<StratumId>()
   for groups in groups_of {
     strata.clear()
     for group in groups { strata.push(stratum_of[group]) }
+    if not left_out.is_empty() { strata.retain(stratum => not left_out.has(stratum)) }
     strata.sort()
     for at, stratum in strata {
       if at == 0 or strata[at - 1] != stratum { tallies.push(Tally { stratum, joined: 0 }) }
@@ -46,6 +48,22 @@ pub fn Margins.new(groups_of: [List<NodeId>], stratum_of: [StratumId]) -> Margin
   }
 
   Margins { stratum_sizes, tallies, starts }
+}
+
+fn sizes_of(stratum_of: [StratumId]) -> List<Size> {
+  claim every stratum in stratum_of { stratum < result.size }
+
+  var sizes = List<Size>()
+  for stratum in stratum_of {
+    sizes.grow_to(Int(stratum) + 1, 0)
+    sizes[stratum] += 1
+  }
+
+  sizes
+}
+
+pub spec fn Margins.has_sizes_of(self, stratum_of: [StratumId]) -> Bool {
+  sizes_of(stratum_of) returns _ and identical(@stratum_sizes, sizes_of(stratum_of))
 }
 
 fn Margins.tallies_of(self, item: Int) -> [Tally] { @tallies[@starts[item]..@starts[item + 1]] }

@@ -70,15 +70,58 @@ pub fn Roster.to_links(self) -> List<Link> {
 
 // Returns the number of different members that each group has.
 pub fn Roster.group_sizes(self) -> List<Int> {
+  claim result.size == @groups.count()
+  claim every group: NodeId {
+    if group < result.size { result[group] == @size_of(group) }
+  }
+
   var sizes = List.filled(@groups.count(), 0)
-  for joined in @groups_of {
-    for group in joined { sizes[group] += 1 }
+  for item, joined in @groups_of {
+    invariant every other: NodeId {
+      if other < sizes.size { sizes[other] == member_count(@groups_of[..item], other) }
+    }
+
+    for at, group in joined {
+      invariant every other: NodeId {
+        if other < sizes.size {
+          sizes[other] == member_count(@groups_of[..item], other) + Int(joined[..at].has(other))
+        }
+      }
+
+      sizes[group] += 1
+    }
   }
 
   sizes
 }
 
 // The rest of this file is only for proofs.
+
+spec fn member_count(groups_of: [List<NodeId>], group: NodeId) -> Int {
+  groups_of.count(joined => joined.has(group))
+}
+
+pub spec fn Roster.size_of(self, group: NodeId) -> Int { member_count(@groups_of, group) }
+
+pub spec fn Roster.has_only_solo_groups(self) -> Bool {
+  every group: NodeId {
+    if group < @groups.count() { @size_of(group) == 1 }
+  }
+}
+
+pub proof fn solo_groups_make_no_link(roster: Roster, memberships: [Membership], found: [Link]) {
+  require roster.holds(memberships)
+  require every link in found { roster.is_exact(link) }
+
+  claim if roster.has_only_solo_groups() { found.is_empty() }
+
+  if found.first() is some(link) {
+    group = roster.shared(link.source, link.target)[0]
+    prove member_count(roster.groups_of[..link.target], group) >= 1
+    prove member_count(roster.groups_of[link.target..], group) >= 1
+    prove roster.size_of(group) >= 2
+  }
+}
 
 pub spec fn is_an_item(name: Str, memberships: [Membership]) -> Bool {
   any given in memberships { given.item == name }
