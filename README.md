@@ -128,10 +128,11 @@ Nobody can share a group with one member, such as a solo paper. So by size or by
 
 If you give labels, every group needs exactly one, or the call names the first group in sorted order that has none or several. Labels are compared byte for byte. A repeated one counts once, and those for a group that no membership names are ignored.
 
-Strata have two limits:
+Strata have three limits:
 
 - **Small data may leave most groups alone in their strata.** Such a group adds to a pair's weight, but is never evidence. Check `lone_group_count()`, and if it's most of your groups, use fewer labels, or label them with ranges of sizes.
 - **They allow for no difference between groups but the ones that you chose.** By size, two products that only one store sells still look linked. By store, the big baskets still link everything.
+- **Small groups can hide a link.** Chance has each item pick its groups alone, so it may put more items in a group than it really has room for, and expect a pair to share too many. Among 20 products in baskets of two, a pair that's bought 1,800 times, while every other is bought 1,000 times, has 2,055 expected, and doesn't pass.
 
 ## Size
 

@@ -54,3 +54,19 @@ test "by size, groups that all have one member make one stratum, and no pair" {
   network = score(["1: a", "2: a", "3: b"], :by_size)
   expect counts(network) == (2, 1, 0) and network.edge_count() == 0
 }
+
+// This is README.md's limit, at a hundredth of its size.
+test "by size, groups of two can still hide a link" {
+  var baskets = List<Text>()
+  for second in 0..20 {
+    for first in 0..second {
+      times = if second == 1 { 18 } else { 10 }
+      for time in 0..times { baskets.push("{first} {second} {time}: {first} {second}") }
+    }
+  }
+
+  all = score(baskets.map(line => line[..]), :by_size).survivors(1.0)
+  favorite = all.max_by(kept => kept.weight) else panic("no pair")
+  expect favorite.weight == 18.0 and favorite.p_value > 0.5
+  expect favorite.expected_shared is some(mean) and model.is_close(mean, 198.0 * 198.0 / 1908.0)
+}
