@@ -2,6 +2,8 @@
 
 import math
 import random
+import re
+import sys
 import unittest
 from fractions import Fraction
 
@@ -43,6 +45,23 @@ class BackboneTest(unittest.TestCase):
                 network.survivors_with_least_weight(0.05, least_weight)
             with self.assertRaises(InvalidArgument):
                 network.curve_with_least_weight(least_weight)
+
+    def test_a_refusal_gives_no_false_limit(self):
+        network = Network.from_edges([Edge("a", "b", 1)])
+        largest = sys.float_info.max
+        for call, limits in [
+            (lambda weight: network.survivors_with_least_weight(0.05, weight), {0, largest}),
+            (network.curve_with_least_weight, {0, largest}),
+            (lambda weight: Network.from_edges([Edge("a", "b", weight)]), {0, largest}),
+            (network.survivors, {0, 1}),
+        ]:
+            for limit in limits:
+                call(limit)
+            for bad in [-1, math.inf, math.nan]:
+                with self.assertRaises((InvalidArgument, InvalidEdge)) as refusal:
+                    call(bad)
+                numbers = re.findall(r"(?<![\w.])-?\d+(?:\.\d+)?(?:e[+-]?\d+)?", str(refusal.exception))
+                self.assertEqual(set(map(float, numbers)) - limits - {bad}, set(), refusal.exception)
 
     def test_shared_groups_match_exact_arithmetic(self):
         rng = random.Random(1)
