@@ -36,7 +36,7 @@ pub type Strata = stratify.Strata
 pub type Threshold = F64 where 0.0 <= it <= 1.0
 
 // The least that an edge has to weigh to pass. It's any finite number from 0 up.
-pub type LeastWeight = F64 where 0.0 <= it <= F64.max_value()
+pub type LeastWeight = F64 where it >= 0.0 and it.is_finite()
 
 // An edge of the backbone.
 pub data Survivor {
