@@ -1,7 +1,7 @@
 # Notes
 
 ## Open questions
-- **May a connector be lighter than my least weight?** The ticket says which edges pass, and nothing of connectors. Rule 5 can't hold without light ones, so one is kept, and marked, where no edges that are heavy enough could connect its ends. An edge that's heavy enough is then preferred to a light one, even a more surprising one, since rule 1 can't hold otherwise. If light edges were never kept, a least weight could split a network that I asked to keep connected.
+None.
 
 ## Rules that always hold
 1. Tightening my threshold never adds an edge, even when I preserve connectivity or give a least weight.
@@ -47,3 +47,6 @@
 - A weight is a 64-bit float. From Python, 2^53 + 1 comes back as 2^53, with no warning.
 - No network is refused for its size. A call takes memory until there's none.
 - A survivor keeps its expected number as its seventh field, `expected_shared`.
+- A connector may be lighter than my least weight, but only where no edges that are heavy enough connect its ends. A heavy enough edge is preferred even to a more surprising light one.
+- Connectors ignore direction, so a directed network may lose its route from one node to another.
+- Python's `True` is a least weight of 1.

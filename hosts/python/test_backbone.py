@@ -38,6 +38,11 @@ class BackboneTest(unittest.TestCase):
         curve = network.curve_with_least_weight(100)
         self.assertEqual([point.weight_share for point in curve], [0, 980 / 1100, 980 / 1100])
 
+    def test_true_is_a_least_weight_of_one(self):
+        network = Network.from_edges([Edge("a", "b", 1), Edge("b", "c", 0.5)])
+        self.assertEqual(network.curve_with_least_weight(True), network.curve_with_least_weight(1))
+        self.assertEqual([e.weight for e in network.survivors_with_least_weight(1, True)], [1])
+
     def test_a_bad_least_weight_is_refused(self):
         network = Network.from_edges([Edge("a", "b", 1)])
         for least_weight in [-1, -5e-324, math.inf, math.nan]:
