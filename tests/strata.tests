@@ -126,3 +126,23 @@ test "random baskets of uneven size fool the plain test, and not the one by size
   expect Network.from_memberships(memberships).survivors(0.05).size > 44_000
   expect by_size(memberships).survivors(0.05).is_empty()
 }
+
+// Each label has two groups. Item a is in the first and c in the second, and b joins one of them.
+fn coin_tosses(with_a: Int) -> List<Survivor> {
+  var memberships = List<Membership>(), labels = List<GroupLabel>()
+  for label in 0..10_000 {
+    (first, second) = if label < with_a { ("a b", "c") } else { ("a", "b c") }
+    memberships.append(clubs(["{label}a: {first}", "{label}c: {second}"]))
+    labels.append(labelled(["{label}: {label}a {label}c"]))
+  }
+
+  Network.from_stratified_memberships(memberships, :by_label(labels)).survivors(1.0)
+}
+
+test "10,000 labels keep nine digits, in the middle and far out" {
+  middle = coin_tosses(5100)
+  expect routes(middle) == "a-b b-c"
+  check_pair(middle[0], 5100.0, 0.0232927638525, 5000.0)
+  check_pair(middle[1], 4900.0, 0.977787100477, 5000.0)
+  check_pair(coin_tosses(6800)[0], 6800.0, 2.33112911664e-290, 5000.0)
+}
