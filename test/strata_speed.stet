@@ -1,5 +1,5 @@
 // Checks that pairs that share many groups, in many strata, are still scored quickly.
-import backbone { GroupLabel, Membership, Network }
+import backbone { GroupLabel, Membership, Network, Strata }
 import random
 
 // Each basket makes about 10 draws from 200 products, some far more popular than others.
@@ -38,4 +38,58 @@ fn check_a_million_baskets() {
   if taken >= 1m { panic("they should be scored in under a minute") }
 }
 
-fn main() { check_a_million_baskets() }
+// Draws 40 items in two blocs. Each group favors one bloc, by anything from nothing to 9 to 1.
+fn draw_memberships(edit rng: random.Rng, group_count: Int) -> List<Membership> {
+  density = 0.1 + 0.4 * rng.float()
+  lean = 0.8 * rng.float().powi(3)
+  var memberships = List<Membership>()
+  for group in 0..group_count {
+    for item in 0..40 {
+      chance = density * if item % 2 == group % 2 { 1.0 + lean } else { 1.0 - lean }
+      if rng.float() < chance {
+        memberships.push(Membership { item: "{item}", group: "{group}" })
+      }
+    }
+  }
+
+  memberships
+}
+
+// Labels with low numbers get more of the groups.
+fn draw_labels(edit rng: random.Rng, group_count: Int, label_count: Int) -> List<GroupLabel> {
+  List.filled_by(group_count, at => GroupLabel {
+    group: "{at}",
+    label: "{rng.below(1 + rng.below(label_count))}",
+  })
+}
+
+// A ratio of two times holds on a slow machine too. It has three tries, since a busy one may hold
+// up either call.
+fn check_against_no_strata(memberships: [Membership], strata: Strata) {
+  for _ in 0..3 {
+    start = Clock.monotonic()
+    plain = Network.from_memberships(memberships)
+    middle = Clock.monotonic()
+    network = Network.from_stratified_memberships(memberships, strata)
+    (without, within) = (middle - start, Clock.monotonic() - middle)
+    Console.print(
+      "{plain.edge_count()} edges in {network.stratum_count()} strata: {within}, against {without}"
+    )
+    if within <= without * 12 { return }
+  }
+
+  panic("strata should take at most 12 times as long as none")
+}
+
+fn main() {
+  var rng = random.new(2)
+  for label_count in [3, 30, 365, 3000, 30_000] {
+    memberships = draw_memberships(edit rng, 100_000)
+    labels = draw_labels(edit rng, 100_000, label_count)
+    check_against_no_strata(memberships, :by_size)
+    check_against_no_strata(memberships, :by_label(labels))
+    check_against_no_strata(memberships, :by_both(labels))
+  }
+
+  check_a_million_baskets()
+}
