@@ -12,7 +12,7 @@ pub data Picks { groups: Int, first: Int, second: Int }
   where 0 <= first <= groups, 0 <= second <= groups
 
 // The items can't share fewer groups than this, whichever they pick.
-fn Picks.fewest(self) -> Int { max(0, @first + @second - @groups) }
+pub fn Picks.fewest(self) -> Int { max(0, @first + @second - @groups) }
 
 pub fn Picks.most(self) -> Int { min(@first, @second) }
 
@@ -21,7 +21,12 @@ pub fn Picks.is_forced(self) -> Bool { @fewest() == @most() }
 
 pub fn Picks.mean(self) -> F64 { F64(@first) * F64(@second) / F64(@groups) }
 
-fn Picks.likeliest(self) -> Int { Int(i128(@first + 1) * (@second + 1) / (@groups + 2)) }
+pub fn Picks.variance(self) -> F64 {
+  if @is_forced() { return 0.0 }
+  @mean() * F64(@groups - @first) * F64(@groups - @second) / (F64(@groups) * F64(@groups - 1))
+}
+
+pub fn Picks.likeliest(self) -> Int { Int(i128(@first + 1) * (@second + 1) / (@groups + 2)) }
 
 // Returns the probability of sharing at least this many groups.
 //
@@ -72,7 +77,7 @@ pub fn Picks.list_chances(self, cap: Int, edit chances: List<F64>) -> Int {
 }
 
 // Returns the chance of sharing exactly count + 1 groups, over that of sharing exactly count.
-fn Picks.next_ratio(self, count: Int) -> F64 {
+pub fn Picks.next_ratio(self, count: Int) -> F64 {
   in_neither = @groups - @first - @second + count
   F64(@first - count) * F64(@second - count) / (F64(count + 1) * F64(in_neither + 1))
 }
