@@ -17,6 +17,7 @@ None.
 11. A least weight changes no edge's weight, p-value, adjusted p-value or expected number.
 12. A least weight of 0 gives exactly the answers that I get without one.
 13. By size or by both, adding or taking out a group with one member changes no pair's uncorrected p-value or expected number.
+14. However many strata there are, a pair's p-value is the chance itself of sharing at least as many groups in total, to nine significant digits down to 1e-300, with no sampling or approximate distribution.
 
 ## Other rules
 - Names are compared byte for byte, so "Ann" and "ann" are different nodes.
@@ -27,7 +28,8 @@ None.
 - Of edges with the same p-value, the heavier ranks first, and then the first by its ends' names. A directed edge's source is compared first, and otherwise the end that sorts first.
 - Chance allows for popular groups only if I ask for strata: by size, by label or by both. A group's size is its number of different members, and labels are compared byte for byte.
 - By size or by both, a group with one member still counts among the strata and the lone groups, and its item as a node and in the correction. Without strata, and by label alone, it's a group like any other, even where all of a label's groups have one member.
-- With strata, a pair's p-value is the chance itself of sharing at least as many groups in total, to nine significant digits down to 1e-300. A pair that couldn't have shared fewer gets exactly 1.
+- With strata, a pair that couldn't have shared fewer groups gets a p-value of exactly 1.
+- A million baskets of 200 products, with 10,000 labels, are scored in under a minute on one core.
 - Neither the order of the memberships nor that of the labels changes any answer.
 - Each survivor of memberships gives the number of groups that chance would have it share on average. A survivor of weighted edges has none.
 - A network counts its strata, and the groups that are alone in theirs. Both are 0 for weighted edges and for no memberships. Without strata, a network's only group is alone.

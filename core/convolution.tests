@@ -80,6 +80,16 @@ test "a stratum that leaves nothing to chance doesn't change a bit" (
   expect p_value(with_forced, Int(shared) + 3) == p_value(strata, shared)
 }
 
+// The totals run from those that are added up directly to those that are inverted.
+test "nor does it change which way the others are added up" {
+  count = each(100, 101, 102, 122)
+  strata = List.filled(count, Picks { groups: 5, first: 2, second: 2 })
+  with_forced = strata + List.filled(50, Picks { groups: 5, first: 5, second: 3 })
+  for shared in 95..125 {
+    expect p_value(with_forced, shared + 150) == p_value(strata, shared)
+  }
+}
+
 test "one stratum gets exactly the hypergeometric test's answer" (draw: (u8, u8, u8)) {
   picks = picks_from(draw)
   for shared in 0..=13 { expect p_value([picks], shared) == picks.p_value(shared) }
