@@ -266,3 +266,26 @@ test "a hub of 50,000 edges has the textbook's scores" {
       == all[..model.accepted_count(tested, correction, threshold)]
   }
 }
+
+// Six items share enough of these groups, in enough strata, to be scored by inversion.
+test "in many strata, solo groups, a lone group and the input's order still change no bit" {
+  var rng = random.new(each(1, 2)), memberships = List<Membership>(), labels = List<GroupLabel>()
+  for group in 0..3000 {
+    labels.push(GroupLabel { group: "{group}", label: "{rng.below(80)}" })
+    for item in 0..6 {
+      if rng.below(2) == 0 {
+        memberships.push(Membership { item: "{item}", group: "{group}" })
+      }
+    }
+  }
+
+  before = uncorrected_scores(memberships, :by_both(labels))
+  memberships.append(samples.clubs(["lone: 0 1 2", "solo a: 0", "solo b: 1", "solo c: new"]))
+  labels.append(samples.labelled(["rare: lone"]))
+  for solo in ["a", "b", "c"] { labels.push(GroupLabel { group: "solo {solo}", label: "7" }) }
+  rng.shuffle(edit memberships)
+  rng.shuffle(edit labels)
+  after = uncorrected_scores(memberships, :by_both(labels))
+  expect samples.routes(after) == samples.routes(before)
+  expect after.map(kept => kept.p_value) == before.map(kept => kept.p_value)
+}

@@ -126,6 +126,24 @@ class BackboneTest(unittest.TestCase):
                 self.assertAlmostEqual(pair.p_value / p_value, 1, places=12)
                 self.assertAlmostEqual(pair.expected_shared / mean, 1, places=12)
 
+    def test_many_strata_match_exact_arithmetic(self):
+        """These pairs share enough groups, in enough strata, to be scored by inversion."""
+        rng = random.Random(3)
+        hub = set(rng.sample(range(1500), 750))
+        groups_of = {
+            str(lean): {g for g in range(1500) if rng.random() < (lean if g in hub else 1 - lean)}
+            for lean in [0.4, 0.5, 0.55, 0.8, 0.95, 1]
+        }
+        memberships = [Membership(item, str(g)) for item, groups in groups_of.items() for g in groups]
+        label_of = {g: rng.randrange(rng.randint(1, 150)) for g in set.union(*groups_of.values())}
+        labels = [GroupLabel(str(g), str(label)) for g, label in label_of.items()]
+        strata = [{g for g in label_of if label_of[g] == label} for label in set(label_of.values())]
+
+        for pair in Network.from_stratified_memberships(memberships, Strata.by_label(labels)).survivors(1):
+            ways = ways_to_share(strata, groups_of[pair.source], groups_of[pair.target])
+            p_value = Fraction(sum(ways[int(pair.weight) :]), sum(ways))
+            self.assertAlmostEqual(pair.p_value / p_value, 1, places=11)
+
 
 def ways_to_share(strata, first, second):
     """Counts the second item's ways of picking so as to share 0 groups, 1 group, and so on."""
