@@ -40,6 +40,11 @@ test "names that differ only in case or spacing are different items and groups" 
   expect network.node_count() == 3 and routes(network.survivors(1.0)) == "Ann-ann"
 }
 
+test "a name may hold U+FFFD" {
+  all = Network.from_memberships(clubs(["golf: M\u{fffd}ller bo"])).survivors(1.0)
+  expect routes(all) == "M\u{fffd}ller-bo" and all[0].weight == 1.0
+}
+
 test "with no items, or one, there are no edges" {
   expect Network.from_memberships([]).edge_count() == 0
   expect Network.from_memberships(clubs(["chess: ann"])).edge_count() == 0

@@ -68,6 +68,10 @@ class BackboneTest(unittest.TestCase):
                 numbers = re.findall(r"(?<![\w.])-?\d+(?:\.\d+)?(?:e[+-]?\d+)?", str(refusal.exception))
                 self.assertEqual(set(map(float, numbers)) - limits - {bad}, set(), refusal.exception)
 
+    def test_a_name_may_hold_the_replacement_character(self):
+        network = Network.from_memberships([Membership("M\ufffdller", "g"), Membership("bo", "g")])
+        self.assertEqual([(e.source, e.target, e.weight) for e in network.survivors(1)], [("M\ufffdller", "bo", 1)])
+
     def test_shared_groups_match_exact_arithmetic(self):
         rng = random.Random(1)
         groups_of = {str(item): set(rng.sample(range(600), rng.randint(1, 600))) for item in range(30)}
