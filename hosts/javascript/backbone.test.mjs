@@ -38,3 +38,19 @@ test("a name that really holds U+FFFD is like any other", async () => {
   const checked = await readmeCheck();
   assert.deepEqual(pairs([[checked("M\ufffdller"), "g"], ["bo", "g"]]), [["M\ufffdller", "bo", 1]]);
 });
+
+test("the check stops just the names that wouldn't come back unchanged", async () => {
+  const checked = await readmeCheck();
+  const units = ["", "g", "\0", "\ud7ff", "\ud800", "\udbff", "\udc00", "\udfff", "\ufeff", "\ufffd"];
+  for (const name of units.flatMap((a) => units.flatMap((b) => units.map((c) => a + b + c)))) {
+    const [edge] = Network.fromEdges([{ source: name, target: "other", weight: 1 }]).survivors(1);
+    const [pair] = pairs([[name, name], ["other", name]]);
+    assert.ok(pair.includes(edge.source));
+    if (edge.source === name) {
+      assert.equal(checked(name), name);
+    } else {
+      assert.throws(() => checked(name), RangeError);
+      assert.equal(edge.source, name.replace(/\p{Surrogate}/gu, "\ufffd"));
+    }
+  }
+});
