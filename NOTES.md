@@ -20,7 +20,7 @@ None.
 14. However many strata there are, a pair's p-value is the chance itself of sharing at least as many groups in total, to nine significant digits down to 1e-300, with no sampling or approximate distribution.
 
 ## Other rules
-- Names are compared byte for byte, so "Ann" and "ann" are different nodes.
+- Names are compared byte for byte, so "Ann" and "ann" are different nodes. From JavaScript and Wasm, each lone half of a surrogate pair is first read as U+FFFD. No name is refused for holding U+FFFD.
 - An edge of weight 0 is never a repeat, a loop or a connector, but its ends count as nodes.
 - When an edge is given twice, the refusal names the later one.
 - A weighted survivor has its source and target the way round that they were given. In a pair of items, the source is the name that sorts first.

@@ -42,6 +42,25 @@ for pair in network.survivors(0.05):
     print(pair.source, pair.target, pair.weight)  # ann bo 5.0
 ```
 
+For JavaScript, `stet build --lib js backbone.stet -o dist/js` writes an npm package, and `--lib wasm` writes one with the same calls. Their names are in camelCase.
+
+**In JavaScript and Wasm, each half of a surrogate pair that stands alone is read as U+FFFD, so different names can silently merge.** Cutting a name in the middle of an emoji leaves such a half. The groups `"g\ud83d"` and `"g\ud83c"` are then one group, and their members look linked. So check every item, group, label, source and target before the call. This check needs node 20 or a recent browser, and lets through a name that really holds U+FFFD.
+
+```js
+import { Network } from "stet-backbone";
+
+function checked(name) {
+  if (!name.isWellFormed()) throw new RangeError(`half a surrogate pair: ${JSON.stringify(name)}`);
+  return name;
+}
+
+const rows = [["ann", "g😀"], ["bo", "g😀"]];
+const network = Network.fromMemberships(
+  rows.map(([item, group]) => ({ item: checked(item), group: checked(group) })),
+);
+console.log(network.edgeCount()); // 1
+```
+
 ## Calls
 
 | Call | What it does |
@@ -173,7 +192,7 @@ The scores themselves aren't proved: every rule above would still hold with a wr
 - That, with a least weight, the connectors are the most surprising heavy edges that will do, and then the most surprising light ones.
 - That the order of the input makes no difference.
 - The defaults, a refusal's wording, and that it names the later of two repeats.
-- Calls from Python. No test calls the package from C, Rust, Go or JavaScript.
+- Calls from Python, and how names are read from JavaScript and Wasm, with the check above. No test calls the package from C, Rust or Go.
 - Networks of 2 million edges, and the 100,000 baskets. The baskets are run by hand, from slow/baskets.stet.
 
 ## What's checked at run time
