@@ -155,6 +155,8 @@ Strata have three limits:
 
 ## Size
 
+These figures are for native code, as from Stet or Python. [JavaScript and Wasm](#javascript-and-wasm) hold less, and are slower.
+
 Scoring 2 million edges takes about half a second, and 50 million about 11 seconds. Allow 100 bytes for each edge while it's scored, beside your input, or up to 300 for weighted edges from Python.
 
 At 50 million edges, a call with a least weight takes about half a second or less, unless it returns most of them. For the curve, or to preserve connectivity, it needs another 40 bytes for each edge while it runs.
@@ -162,6 +164,24 @@ At 50 million edges, a call with a least weight takes about half a second or les
 By size, 100,000 baskets of 2 to 40 among 5,000 items make 11 million edges, and take about 40 seconds on one core, against 4 without strata. The whole program peaks at 1.3 GB, or 1.7 GB from Python. With some items far more popular than others, it took 17 to 34 seconds. Time grows with the number of strata that a pair's items are both in: the same baskets take 11 seconds with 10 labels, and two minutes with 1,000 labels, or by size and 10 labels together.
 
 Every pair that shares a group is an edge, so one group of 10,000 items makes 50 million, and one of 100,000 needs some 500 GB. Nothing is refused for its size. In Python, a call inside `with stet_backbone.limits(memory=10**9):` raises `TooLarge` before it can use more bytes than that. Pairs that share many groups take longer: 2 million pairs that share 2,500 each take about 20 seconds without strata, 5 minutes with 10 labels, and 14 minutes by size, in 149 strata.
+
+### JavaScript and Wasm
+
+These were measured in node 20, with short names and its default heap of 4 GB, which is less on a small machine. Your input, and whatever else you keep, share that heap. Wasm has its own 4 GB as well, and can't have more.
+
+| | JavaScript | Wasm |
+|-|-|-|
+| Pairs of items that fit | 15 million | 35 million |
+| Pairs that fit if a call returns them all | 10 million | 15 million |
+| Weighted edges that fit | 7 million | 15 million |
+| Weighted edges that fit if a call returns them all | 7 million | 7 million |
+| Scoring 10 million pairs from one group, against 0.7 seconds in native code | 16 seconds | 3 seconds |
+| Scoring 2 million weighted edges, against 0.7 seconds | 12 seconds | 3 seconds |
+| Scoring the million baskets with 10,000 labels, against 6 seconds | 65 seconds | 16 seconds |
+
+So JavaScript is about 10 to 20 times slower, and more as its heap fills, and Wasm about 2 to 4 times. One group of 5,400 items is about the most for JavaScript, and one of 8,300 for Wasm. A group of 10,000 fits in neither.
+
+Nothing is refused for its size here either. Beyond these sizes, **JavaScript ends the whole node process,** with an error that you can't catch. A larger heap helps: with `node --max-old-space-size=12000`, 30 million pairs fit. Wasm throws `Aborted` when its own memory runs out, and stays usable, though your input or the survivors can still fill node's heap. Call `free()` on a Wasm network when you're done with it, to get its memory back.
 
 ## What's proved
 
@@ -194,6 +214,7 @@ The scores themselves aren't proved: every rule above would still hold with a wr
 - The defaults, a refusal's wording, and that it names the later of two repeats.
 - Calls from Python, and how names are read from JavaScript and Wasm, with the check above. No test calls the package from C, Rust or Go.
 - Networks of 2 million edges, and the 100,000 baskets. The baskets are run by hand, from slow/baskets.stet.
+- How many edges fit in JavaScript and Wasm, and what happens beyond that. Those are run by hand, from slow/javascript_sizes.mjs.
 
 ## What's checked at run time
 
