@@ -161,9 +161,21 @@ Scoring 2 million edges takes about half a second, and 50 million about 11 secon
 
 At 50 million edges, a call with a least weight takes about half a second or less, unless it returns most of them. For the curve, or to preserve connectivity, it needs another 40 bytes for each edge while it runs.
 
-By size, 100,000 baskets of 2 to 40 among 5,000 items make 11 million edges, and take about 40 seconds on one core, against 4 without strata. The whole program peaks at 1.3 GB, or 1.7 GB from Python. With some items far more popular than others, it took 17 to 34 seconds. Time grows with the number of strata that a pair's items are both in: the same baskets take 11 seconds with 10 labels, and two minutes with 1,000 labels, or by size and 10 labels together.
+By size, 100,000 baskets of 2 to 40 among 5,000 items make 11 million edges, and take about 40 seconds on one core, against 4 without strata. The whole program peaks at 1.3 GB, or 1.7 GB from Python. With some items far more popular than others, it took 17 to 34 seconds. Time grows with the number of strata that a pair's items are both in: the same baskets take 15 seconds with 10 labels, and two minutes with 1,000 labels, or by size and 10 labels together.
 
-Every pair that shares a group is an edge, so one group of 10,000 items makes 50 million, and one of 100,000 needs some 500 GB. Nothing is refused for its size. In Python, a call inside `with stet_backbone.limits(memory=10**9):` raises `TooLarge` before it can use more bytes than that. Pairs that share many groups take longer: 2 million pairs that share 2,500 each take about 20 seconds without strata, 5 minutes with 10 labels, and 14 minutes by size, in 149 strata.
+Where pairs share many groups, scoring takes about this long on one core:
+
+| Memberships | Pairs | Strata | Time | Without strata |
+|-|-|-|-|-|
+| A million baskets of 200 products | 19,900 | 365 or 10,000 labels of equal size | 6 s | 3 s |
+| | | 10,000 labels of very uneven size | 18 s | |
+| | | By both, with 365 labels | 16 s | |
+| | | By both, with 10,000 labels | 13 s | |
+| 700 voters in two blocs, and 20,000 votes | 244,650 | By size | 5 s | 6 s |
+| 2,000 items that are each in half of 10,000 groups | 2 million | 10 labels | 46 s | 16 s |
+| | | By size, in 149 strata | 2.5 min | |
+
+Every pair that shares a group is an edge, so one group of 10,000 items makes 50 million, and one of 100,000 needs some 500 GB. Nothing is refused for its size. In Python, a call inside `with stet_backbone.limits(memory=10**9):` raises `TooLarge` before it can use more bytes than that.
 
 ### JavaScript and Wasm
 
@@ -203,7 +215,8 @@ The scores themselves aren't proved: every rule above would still hold with a wr
 
 ## What's only tested
 
-- The p-values and the corrections, against textbook versions, exact arithmetic and pure noise, with strata and without. Drawn networks have up to 100 nodes, and one hub has 50,000 edges.
+- The p-values and the corrections, against textbook versions, exact arithmetic and pure noise, with strata and without. Drawn networks have up to 100 nodes, and one hub has 50,000 edges. Single pairs have up to 100 million strata.
+- That the million baskets with 10,000 labels are scored in under a minute, and that strata take at most 12 times as long as none on some drawn networks whose pairs share thousands of groups.
 - That groups are sorted into the right strata, and `stratum_count`, `lone_group_count` and `expected_shared`.
 - That taking out a group that's alone in its stratum changes no uncorrected p-value, even in its last bit.
 - That, by size or by both, adding or taking out a group with one member changes no uncorrected p-value or `expected_shared`, even in its last bit.
@@ -211,11 +224,11 @@ The scores themselves aren't proved: every rule above would still hold with a wr
 - The order of edges with the same p-value, which decides between equally good connectors.
 - That, with a least weight, the connectors are the most surprising heavy edges that will do, and then the most surprising light ones.
 - That the order of the input makes no difference.
-- The defaults, a refusal's wording, and that it names the later of two repeats.
+- The defaults, a refusal's wording and the limits that it names, and that it names the later of two repeats.
 - Calls from Python, and how names are read from JavaScript and Wasm, with the check above. No test calls the package from C, Rust or Go.
 - Networks of 2 million edges, and the 100,000 baskets. The baskets are run by hand, from slow/baskets.stet.
 - How many edges fit in JavaScript and Wasm, and what happens beyond that. Those are run by hand, from slow/javascript_sizes.mjs.
 
 ## What's checked at run time
 
-A call is stopped if any of these is false: that a threshold is from 0 to 1, that a least weight is finite and at least 0, that every p-value is from 0 to 1 before it's corrected, that no item is in more of a stratum's groups than there are, and that indexes and integer arithmetic are in range.
+A call is stopped if any of these is false: that a threshold is from 0 to 1, that a least weight is finite and at least 0, that every p-value is from 0 to 1 before it's corrected, that no item is in more of a stratum's groups than there are, that the search inside a stratified p-value finds its target, and that indexes and integer arithmetic are in range.
