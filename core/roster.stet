@@ -77,10 +77,6 @@ pub fn Roster.group_sizes(self) -> List<Int> {
 
   var sizes = List.filled(@groups.count(), 0)
   for item, joined in @groups_of {
-    invariant every other: NodeId {
-      if other < sizes.size { sizes[other] == member_count(@groups_of[..item], other) }
-    }
-
     for at, group in joined {
       invariant every other: NodeId {
         if other < sizes.size {
@@ -119,6 +115,8 @@ pub proof fn solo_groups_make_no_link(roster: Roster, memberships: [Membership],
     group = roster.shared(link.source, link.target)[0]
     prove member_count(roster.groups_of[..link.target], group) >= 1
     prove member_count(roster.groups_of[link.target..], group) >= 1
+
+    // Both of the link's ends are in the group.
     prove roster.size_of(group) >= 2
   }
 }

@@ -53,13 +53,6 @@ spec fn heavy_first(all: [RankedLink], least: F64) -> [RankedLink] {
   all.filter(ranked => ranked.is_heavy(least)) + all.filter(ranked => not ranked.is_heavy(least))
 }
 
-proof fn greedy_with_one_more(all: [RankedLink], next: RankedLink) {
-  require forest_is_greedy(all)
-  require next.is_in_forest == not pieces.connect_ends_of(links_of(all), next.link)
-
-  claim forest_is_greedy(all + [next])
-}
-
 proof fn greedy_in_turn(all: [RankedLink], at: Int, least: F64, is_heavy: Bool) {
   require is_grown_for(all, least), 0 <= at <= all.size
 
@@ -73,10 +66,7 @@ proof fn greedy_in_turn(all: [RankedLink], at: Int, least: F64, is_heavy: Bool) 
   if at > 0 {
     before = in_turn(all, at - 1, least, is_heavy)
     greedy_in_turn(all, at - 1, least, is_heavy)
-    if all[at - 1].is_heavy(least) == is_heavy {
-      prove identical(tried, before + [all[at - 1]])
-      greedy_with_one_more(before, all[at - 1])
-    }
+    if all[at - 1].is_heavy(least) == is_heavy { prove identical(tried, before + [all[at - 1]]) }
   } else if not is_heavy {
     greedy_in_turn(all, all.size, least, true)
   }

@@ -312,9 +312,6 @@ internal proof fn regrown_forest_crosses(network: Network, least: LeastWeight, o
 
   spanning.grown_forest_spans(regrown, least)
   split = Split { one_side: network.nodes.ids_of(one_side) }
-  prove every at, ranked in network.ranked {
-    network.crosses(ranked, one_side) == network.crosses(regrown[at], one_side)
-  }
 
   prove every ranked in regrown {
     split.is_crossed_by(ranked.link) == network.crosses(ranked, one_side)
