@@ -4,9 +4,12 @@ fn picks_from(draw: (u8, u8, u8)) -> Picks {
   Picks { groups, first: Int(draw.1) % (groups + 1), second: Int(draw.2) % (groups + 1) }
 }
 
-// Returns the chance of each total, from 0 up, by trying every pick in every stratum.
+// The model's chances are scaled up by this, since it would lose digits among subnormal floats.
+const model_scale = 2.0.powi(200)
+
+// Returns the scaled chance of each total, from 0 up, by trying every pick in every stratum.
 fn chances_by_trying(strata: [Picks]) -> List<F64> {
-  var chances: List<F64> = [1.0]
+  var chances: List<F64> = [model_scale]
   for picks in strata {
     // Each bit is a group, and the first item is in the lowest ones.
     overlaps = List
@@ -25,14 +28,25 @@ fn chances_by_trying(strata: [Picks]) -> List<F64> {
   chances
 }
 
-test "it agrees with trying every pick" (draws: List<(u8, u8, u8)>) {
+fn check_by_trying(draws: [(u8, u8, u8)]) {
   strata = draws.map(draw => picks_from(draw))
   chances = chances_by_trying(strata)
+
+  // Even the nearest subnormal float may be this far from the true chance.
+  rounding = 5e-324 * model_scale / 2.0
   for shared in 0..=chances.size {
     expected = chances[shared..].sum()
-    expect p_value(strata, shared).is_near(expected, expected * 1e-12)
-    if chances[..shared].sum() == 0.0 { expect p_value(strata, shared) == 1.0 }
+    expect (p_value(strata, shared) * model_scale).is_near(expected, expected * 1e-12 + rounding)
+    if chances[..shared].sum() / model_scale == 0.0 { expect p_value(strata, shared) == 1.0 }
   }
+}
+
+test "it agrees with trying every pick" (draws: List<(u8, u8, u8)>) { check_by_trying(draws) }
+
+test "it still agrees where the last totals' chances are subnormal" {
+  var draws: List<(u8, u8, u8)> = [(10, 41, 29)]
+  draws.grow_by(134, (11, 42, 29))
+  check_by_trying(draws)
 }
 
 // These were worked out with exact fractions, and then rounded once.
