@@ -16,6 +16,13 @@ test "of equally surprising connectors, the heavier is chosen, and then the firs
   expect routes(Network.from_edges(cycle, direction: :directed).survivors(0.05, true)) == "c-a b-c"
 }
 
+test "connectors ignore direction, so the route from a to c may be lost" {
+  edges = [edge("a", "b", 3.0), edge("b", "a", 1.0), edge("b", "c", 1.0), edge("c", "b", 9.0)]
+  kept = Network.from_edges(edges, direction: :directed).survivors(0.05, true)
+  expect routes(kept) == "c-b b-a" and kept.all(edge => edge.is_connector)
+  expect model.is_close(kept[0].p_value, 0.25) and model.is_close(kept[1].p_value, 0.5)
+}
+
 test "the least difference in weight breaks a tie" {
   lone = [edge("a", "b", 1.0), edge("c", "d", 1.0.nextafter(2.0))]
   expect routes(Network.from_edges(lone).survivors(1.0)) == "c-d a-b"

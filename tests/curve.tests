@@ -1,6 +1,6 @@
 import backbone { Network }
 import ./model
-import ./samples { Recipe, edge, thresholds }
+import ./samples { Recipe, clubs, edge, routes, thresholds }
 
 test "the curve has a point at each end, and one wherever an edge passes" {
   curve = Network.from_edges([edge("a", "b", 3.0), edge("a", "c", 1.0)], :uncorrected).curve()
@@ -14,6 +14,31 @@ test "the curve has a point at each end, and one wherever an edge passes" {
 test "an empty network loses nothing" {
   curve = Network.from_edges([]).curve()
   expect curve.map(point => (point.threshold, point.weight_share)) == [(0.0, 1.0), (1.0, 1.0)]
+}
+
+test "edges that all weigh 0 leave only their nodes, and lose nothing" {
+  network = Network.from_edges([edge("a", "b", 0.0), edge("b", "c", 0.0)])
+  expect network.node_count() == 3 and network.edge_count() == 0
+  expect network.survivors(1.0, preserve_connectivity: true).is_empty()
+
+  curve = network.curve(preserve_connectivity: true)
+  expect curve.map(point => point.threshold) == [0.0, 1.0]
+  for point in curve {
+    expect (point.edges, point.nodes, point.components, point.weight_share) == (0, 0, 3, 1.0)
+  }
+}
+
+test "pairs whose p-values are exactly 0 rank by weight, and are in the curve from its start" {
+  groups = List.filled_by(2200, at => if at < 1000 { "{at}: a b" } else { "{at}: c d" })
+  network = Network.from_memberships(clubs(groups.map(line => line[..])))
+  kept = network.survivors(0.0)
+  expect routes(kept) == "c-d a-b" and kept.all(pair => pair.p_value == 0.0)
+
+  curve = network.curve()
+  expect curve.map(point => point.threshold) == [0.0, 1.0]
+  for point in curve {
+    expect (point.edges, point.nodes, point.components, point.weight_share) == (2, 4, 2, 1.0)
+  }
 }
 
 test "shares are right even if the total weight is too large for a float" {

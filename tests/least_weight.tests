@@ -172,6 +172,13 @@ test "the curve has no point where a light edge would have passed" {
   ])
 }
 
+test "a heavy connector stops being one where it passes, and a light one never does" {
+  edges = [edge("a", "b", 3.0), edge("a", "c", 1.0), edge("b", "c", 1.0)]
+  curve = Network.from_edges(edges, :uncorrected).curve_with_least_weight(2.0, true)
+  check_points(curve, [(0.0, 2, 3, 1, 0.8), (0.25, 2, 3, 1, 0.8), (1.0, 2, 3, 1, 0.8)])
+  expect curve.map(point => point.connectors) == [2, 1, 1]
+}
+
 test "if every edge is light, the curve has just its ends" {
   check_points(trade().curve_with_least_weight(100000.0), [
     (0.0, 0, 0, 5, 0.0),

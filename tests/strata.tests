@@ -46,6 +46,27 @@ test "the only group of its size adds to the weights, and not to the evidence" {
   }
 }
 
+// Lists so many items that are in no other group.
+fn others(group: Int, count: Int) -> Text { List.filled_by(count, at => "{group}.{at}").join(" ") }
+
+test "large groups are in different strata if their sizes differ by one" {
+  memberships = clubs([
+    "1: a b {others(1, 299)}",
+    "2: {others(2, 301)}",
+    "3: a b {others(3, 300)}",
+    "4: {others(4, 302)}",
+  ])
+  strata: Strata = each(:by_size, :by_both(labelled(["x: 1 2 3 4"])))
+  network = Network.from_stratified_memberships(memberships, strata)
+  best = network.survivors(1.0)[0]
+  expect counts(network) == (2, 0) and routes([best]) == "a-b"
+  check_pair(best, 2.0, 0.25, 1.0)
+
+  plain = Network.from_memberships(memberships).survivors(1.0)[0]
+  expect routes([plain]) == "a-b"
+  check_pair(plain, 2.0, 1.0 / 6.0, 1.0)
+}
+
 test "no memberships have no strata" { expect counts(by_size([])) == (0, 0) }
 
 test "by label and by both, each stratum has its own chances" {

@@ -5,7 +5,7 @@ import { test } from "node:test";
 import { pathToFileURL } from "node:url";
 
 const library = pathToFileURL(process.env.LIBRARY).href;
-const { Network } = await import(library);
+const { InvalidLabels, Network } = await import(library);
 
 // Runs README.md's JavaScript example, and returns the check that it shows.
 async function readmeCheck() {
@@ -53,4 +53,38 @@ test("the check stops just the names that wouldn't come back unchanged", async (
       assert.equal(edge.source, name.replace(/\p{Surrogate}/gu, "\ufffd"));
     }
   }
+});
+
+// Scores README.md's beach and city baskets by store, with no label for the basket that's named.
+function byStore(unlabelled) {
+  const baskets = Array.from({ length: 20 }).flatMap((_, n) => [
+    [`beach ${n}`, ["sunscreen", "towel"]],
+    [`city ${n}`, n < 10 ? ["pasta", "sauce"] : ["bread"]],
+  ]);
+  const memberships = baskets.flatMap(([group, items]) => items.map((item) => ({ item, group })));
+  const stores = baskets
+    .filter(([group]) => group !== unlabelled)
+    .map(([group]) => ({ group, label: group.split(" ")[0] }));
+  return Network.fromStratifiedMemberships(memberships, { tag: "by_label", value: stores });
+}
+
+test("by store, only the pasta and the sauce are a surprise", () => {
+  const network = byStore();
+  const [pair, ...others] = network.survivors(0.05);
+  assert.deepEqual([pair.source, pair.target, pair.weight, others], ["pasta", "sauce", 10, []]);
+  for (const [actual, expected] of [
+    [pair.pValue, 1 / 184756],
+    [pair.adjustedPValue, 10 / 184756],
+    [pair.expectedShared, 5],
+  ]) {
+    assert.ok(Math.abs(actual - expected) <= expected * 1e-9, `${actual} should be ${expected}`);
+  }
+  assert.deepEqual(network.survivorsWithLeastWeight(0.05, 11), []);
+});
+
+test("a group without a label is refused by name", () => {
+  assert.throws(
+    () => byStore("city 7"),
+    (error) => error instanceof InvalidLabels && error.message.includes('"city 7"'),
+  );
 });

@@ -21,6 +21,10 @@ class BackboneTest(unittest.TestCase):
             self.assertEqual([e.expected_shared for e in kept], [None, None])
             self.assertEqual([point.edges for point in network.curve()], [0, 1, 2])
 
+    def test_an_integer_weight_is_rounded_to_a_float(self):
+        [kept] = Network.from_edges([Edge("a", "b", 2**53 + 1)]).survivors(1)
+        self.assertEqual(kept.weight, 2**53)
+
     def test_bad_input_is_refused(self):
         with self.assertRaisesRegex(InvalidEdge, 'from "a" to "b" has the weight -1'):
             Network.from_edges([Edge("a", "b", -1)])
