@@ -226,7 +226,7 @@ spec fn are_alike_and_edgeless(a: Network, b: Network) -> Bool {
 }
 
 // Whether it has just these items, and each pair that shares a group once, with its exact count.
-spec fn Network.has_pairs_of(self, memberships: [Membership]) -> Bool {
+internal spec fn Network.has_pairs_of(self, memberships: [Membership]) -> Bool {
   (every ranked in @ranked { roster.has_exact_count(ranked.link, @nodes, memberships) })
     and links.are_distinct(ranking.links_of(@ranked), :undirected)
     and (every name: Text {

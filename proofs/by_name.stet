@@ -49,6 +49,22 @@ proof fn spell_survivors(
   claim network.spells(kept, ranking.links_of(chosen))
 }
 
+// Each survivor has the ends and the weight of one of the network's links.
+internal proof fn survivors_are_links(
+  network: Network,
+  threshold: Threshold,
+  least: LeastWeight,
+  preserve: Bool,
+) {
+  claim every kept in network.survivors_with_least_weight(threshold, least, preserve) {
+    any ranked in network.ranked {
+      kept.source == network.nodes.name(ranked.link.source)
+        and kept.target == network.nodes.name(ranked.link.target)
+        and identical(kept.weight, ranked.link.weight)
+    }
+  }
+}
+
 // Each survivor is one of the network's edges, with at most its mark changed.
 internal proof fn survivors_are_edges(
   network: Network,
@@ -292,18 +308,7 @@ internal proof fn connectors_are_in_forest(
 }
 
 // Restates the claim that the forest spans the network, for a split that's given by names.
-internal proof fn forest_crosses(network: Network, one_side: [Text]) {
-  claim if any ranked in network.ranked { network.crosses(ranked, one_side) } {
-    any ranked in network.ranked { ranked.is_in_forest and network.crosses(ranked, one_side) }
-  }
-
-  split = Split { one_side: network.nodes.ids_of(one_side) }
-  prove every ranked in network.ranked {
-    split.is_crossed_by(ranked.link) == network.crosses(ranked, one_side)
-  }
-}
-
-internal proof fn regrown_forest_crosses(network: Network, least: LeastWeight, one_side: [Text]) {
+internal proof fn forest_crosses(network: Network, least: LeastWeight, one_side: [Text]) {
   spec regrown = ranking.regrown(network.ranked, least)
 
   claim if any ranked in network.ranked { network.crosses(ranked, one_side) } {
@@ -315,6 +320,19 @@ internal proof fn regrown_forest_crosses(network: Network, least: LeastWeight, o
 
   prove every ranked in regrown {
     split.is_crossed_by(ranked.link) == network.crosses(ranked, one_side)
+  }
+}
+
+// If a group has members on both sides of a split, then a link crosses it.
+internal proof fn pairs_cross(network: Network, memberships: [Membership], one_side: [Text]) {
+  require network.has_pairs_of(memberships)
+
+  claim every a in memberships {
+    every b in memberships {
+      if a.group == b.group and one_side.has(a.item) != one_side.has(b.item) {
+        any ranked in network.ranked { network.crosses(ranked, one_side) }
+      }
+    }
   }
 }
 
