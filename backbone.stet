@@ -8,7 +8,7 @@ part proofs/by_name
 import ./core/corrections { Family }
 import ./core/curve
 import ./core/disparity
-import ./core/forest { Split }
+import ./core/forest
 import ./core/labels
 import ./core/links { Link, NodeId }
 import ./core/margins { Margins, StratumId }
@@ -16,7 +16,7 @@ import ./core/names { Names }
 import ./core/pieces
 import ./core/ranking { RankedLink, rank }
 import ./core/roster { Roster }
-import ./core/spanning
+import ./core/spanning { Split }
 import ./core/stratify
 import ./core/weighted
 
@@ -59,7 +59,7 @@ pub data Survivor {
 // A network whose edges have been scored.
 pub type Network {
   nodes: Names,
-  // The most surprising link comes first.
+  // The most surprising link comes first. The forest is the one for no least weight.
   ranked: List<RankedLink>,
   // Only a network of memberships has these.
   margins: Margins?,
@@ -69,7 +69,7 @@ pub type Network {
   claim every ranked in @ranked { ranked.is_heavy(0.0) }
   claim if @margins is some(kept) { kept.item_count() == @nodes.count() }
   claim ranking.is_in_order(@ranked)
-  claim ranking.forest_spans(@ranked) and ranking.forest_is_greedy(@ranked)
+  claim forest.is_grown_for(@ranked, 0.0)
 
 // Scores weighted edges with the disparity filter.
 export fn Network.from_edges(
@@ -116,7 +116,8 @@ export fn Network.from_edges(
 
   // An edge may pass at either end, so it has two chances to be a fluke.
   family = Family { candidates: found.size, tests_per_candidate: 2 }
-  Network { nodes, ranked: rank(found, p_values, family, correction), margins: none }
+  ranked = forest.grow(rank(found, p_values, family, correction), 0.0)
+  Network { nodes, ranked, margins: none }
 }
 
 // Joins each pair of items that share a group, and scores the pairs with the hypergeometric test.
@@ -212,7 +213,7 @@ fn score_pairs(
   // Any pair could have come to share a group by chance, so those that share none count too.
   item_count = members.items.count()
   family = Family { candidates: item_count * (item_count - 1) / 2, tests_per_candidate: 1 }
-  ranked = rank(found, p_values, family, correction)
+  ranked = forest.grow(rank(found, p_values, family, correction), 0.0)
   Network { nodes: members.items, ranked, margins: chance }
 }
 
@@ -271,7 +272,7 @@ export fn Network.survivors(
   claim result.count(kept => kept.is_connector)
     == chosen.count(ranked => not ranked.passes(threshold, 0.0))
 
-  proof spanning.regrown_is_unchanged(@ranked, 0.0)
+  proof spanning.growing_again_changes_nothing(@ranked, 0.0)
   @survivors_with_least_weight(threshold, 0.0, preserve_connectivity)
 }
 
@@ -283,20 +284,20 @@ export fn Network.survivors_with_least_weight(
   least_weight: LeastWeight,
   preserve_connectivity: Bool = false,
 ) -> List<Survivor> {
-  spec all = ranking.regrown(@ranked, least_weight)
+  spec all = forest.grown(@ranked, least_weight)
   spec chosen = all.filter(ranked => ranked.is_kept(threshold, least_weight, preserve_connectivity))
 
   claim identical(result, chosen.map(ranked => @survivor(ranked, threshold, least_weight)))
   claim result.count(kept => kept.is_connector)
     == chosen.count(ranked => not ranked.passes(threshold, least_weight))
 
-  // Only connectors depend on the forest, which takes a copy of every link to regrow.
+  // Only connectors depend on the forest, which takes a copy of every link to grow again.
   if least_weight == 0.0 or not preserve_connectivity {
     proof forest_serves(self, threshold, least_weight, preserve_connectivity)
     return @select(@ranked, threshold, least_weight, preserve_connectivity)
   }
 
-  @select(ranking.regrow_forest(@ranked, least_weight), threshold, least_weight, true)
+  @select(forest.grow(@ranked, least_weight), threshold, least_weight, true)
 }
 
 fn Network.select(
@@ -358,7 +359,7 @@ export fn Network.curve_with_least_weight(
   least_weight: LeastWeight,
   preserve_connectivity: Bool = false,
 ) -> List<CurvePoint> {
-  spec all = ranking.regrown(@ranked, least_weight)
+  spec all = forest.grown(@ranked, least_weight)
 
   claim every point in result {
     curve.describes(point, all, @nodes.count(), least_weight, preserve_connectivity)
@@ -368,10 +369,10 @@ export fn Network.curve_with_least_weight(
   claim curve.steps_through(result, all, least_weight)
 
   if least_weight == 0.0 {
-    proof spanning.regrown_is_unchanged(@ranked, least_weight)
+    proof spanning.growing_again_changes_nothing(@ranked, least_weight)
     return curve.sweep(@ranked, @nodes.count(), least_weight, preserve_connectivity)
   }
 
-  regrown = ranking.regrow_forest(@ranked, least_weight)
-  curve.sweep(regrown, @nodes.count(), least_weight, preserve_connectivity)
+  grown = forest.grow(@ranked, least_weight)
+  curve.sweep(grown, @nodes.count(), least_weight, preserve_connectivity)
 }

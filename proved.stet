@@ -357,7 +357,7 @@ pub proof fn connectors_are_most_surprising(network: Network, threshold: Thresho
   }
 
   if network.survivors(1.0) returns all {
-    backbone.forest_is_greedy(network, all)
+    backbone.forest_joins_higher_pieces(network, all)
     backbone.connectors_are_in_forest(network, threshold, all)
   }
 }

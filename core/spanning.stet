@@ -1,83 +1,39 @@
-// Shows what the ranked forest says about a network's pieces. This file is only for proofs.
-import ./forest { Split }
+// Shows what the forest says about a network's pieces. This file is only for proofs.
+import ./forest { grown, is_grown_for, tried_before }
 import ./links { Link }
 import ./pieces
-import ./ranking { RankedLink, forest_is_greedy, forest_spans, is_in_order, links_of, regrown }
+import ./ranking { RankedLink, is_in_order, links_of }
 
-// Each link of the forest removes a piece, and no other link does.
-pub proof fn count_top_pieces(all: [RankedLink], top: Int, node_count: Size) {
-  require forest_is_greedy(all), pieces.are_within(links_of(all), node_count), 0 <= top <= all.size
+// A split of the nodes in two. Some links connect all that the rest do if they cross every split
+// that the rest cross.
+pub spec data Split { one_side: List<Int> }
 
-  claim pieces.count(links_of(all)[..top], node_count)
-    == node_count - all[..top].count(ranked => ranked.is_in_forest)
-
-  if top > 0 {
-    count_top_pieces(all, top - 1, node_count)
-    pieces.count_with_one_more(links_of(all)[..top], node_count)
-  }
+pub spec fn Split.is_crossed_by(self, link: Link) -> Bool {
+  @one_side.has(link.source) != @one_side.has(link.target)
 }
 
-// Whether the forest is the one that's grown for this least weight.
-pub spec fn is_grown_for(all: [RankedLink], least: F64) -> Bool {
-  every at, ranked in all {
-    ranked.is_in_forest == ranking.joins_anew(links_of(all), at, least)
-  }
-}
-
-pub proof fn regrown_is_grown(all: [RankedLink], least: F64) {
+pub proof fn growing_keeps_the_order(all: [RankedLink], least: F64) {
   require is_in_order(all)
 
-  claim is_in_order(regrown(all, least)) and is_grown_for(regrown(all, least), least)
+  claim is_in_order(grown(all, least))
 }
 
-// If no link is light, the forest grows again just as it was.
-pub proof fn regrown_is_unchanged(all: [RankedLink], least: F64) {
-  require forest_is_greedy(all), every ranked in all { ranked.is_heavy(least) }
-
-  claim identical(regrown(all, least), all)
-
-  prove every at in 0..all.size {
-    identical(ranking.tried_before(links_of(all), at, least, true), links_of(all)[..at])
-  }
-}
-
-// The links in the order in which the forest tries them, as far as this rank.
-spec fn in_turn(all: [RankedLink], at: Int, least: F64, is_heavy: Bool) -> [RankedLink] {
-  if not (0 <= at <= all.size) { return [] }
-  if is_heavy { return all[..at].filter(ranked => ranked.is_heavy(least)) }
-  all.filter(ranked => ranked.is_heavy(least))
-    + all[..at].filter(ranked => not ranked.is_heavy(least))
-}
-
-spec fn heavy_first(all: [RankedLink], least: F64) -> [RankedLink] {
-  all.filter(ranked => ranked.is_heavy(least)) + all.filter(ranked => not ranked.is_heavy(least))
-}
-
-proof fn greedy_in_turn(all: [RankedLink], at: Int, least: F64, is_heavy: Bool) {
-  require is_grown_for(all, least), 0 <= at <= all.size
-
-  spec tried = in_turn(all, at, least, is_heavy)
-
-  claim forest_is_greedy(tried)
-  claim identical(links_of(tried), ranking.tried_before(links_of(all), at, least, is_heavy))
-
-  decreases at + if is_heavy { 0 } else { all.size + 1 }
-
-  if at > 0 {
-    before = in_turn(all, at - 1, least, is_heavy)
-    greedy_in_turn(all, at - 1, least, is_heavy)
-    if all[at - 1].is_heavy(least) == is_heavy { prove identical(tried, before + [all[at - 1]]) }
-  } else if not is_heavy {
-    greedy_in_turn(all, all.size, least, true)
-  }
-}
-
-proof fn heavy_first_is_greedy(all: [RankedLink], least: F64) {
+pub proof fn growing_again_changes_nothing(all: [RankedLink], least: F64) {
   require is_grown_for(all, least)
 
-  claim forest_is_greedy(heavy_first(all, least)) and is_permutation(heavy_first(all, least), all)
+  claim identical(grown(all, least), all)
+}
 
-  greedy_in_turn(all, all.size, least, false)
+// If no link is light, the forest has just those whose ends the links ranked above them leave
+// apart.
+pub proof fn heavy_link_joins_higher_pieces(all: [RankedLink], at: Int, least: F64) {
+  require is_grown_for(all, least),
+    0 <= at < all.size,
+    every ranked in all { ranked.is_heavy(least) }
+
+  claim all[at].is_in_forest == not pieces.connect_ends_of(links_of(all)[..at], all[at].link)
+
+  prove identical(tried_before(links_of(all), at, least, true), links_of(all)[..at])
 }
 
 // The heavy links leave apart the ends of a light one that's in the forest.
@@ -89,61 +45,89 @@ pub proof fn light_link_joins_heavy_pieces(all: [RankedLink], at: Int, least: F6
 
   claim not pieces.connect_ends_of(heavy, all[at].link)
 
-  tried = ranking.tried_before(links_of(all), at, least, false)
+  tried = tried_before(links_of(all), at, least, false)
   pieces.links_connect_their_ends(tried)
   pieces.connect_as_much(tried, heavy, all[at].link.source)
   pieces.connect_as_much(tried, heavy, all[at].link.target)
 }
 
-proof fn greedy_forest_crosses(all: [RankedLink], top: Int, split: Split) {
-  require forest_is_greedy(all), 0 <= top <= all.size
+proof fn tried_links_cross_no_more(
+  all: [RankedLink],
+  top: Int,
+  least: F64,
+  is_heavy: Bool,
+  split: Split,
+) {
+  require is_grown_for(all, least), 0 <= top <= all.size
   require every ranked in all {
     not (ranked.is_in_forest and split.is_crossed_by(ranked.link))
   }
 
-  claim every link in links_of(all)[..top] { not split.is_crossed_by(link) }
+  claim every link in tried_before(links_of(all), top, least, is_heavy) {
+    not split.is_crossed_by(link)
+  }
+
+  decreases top + if is_heavy { 0 } else { all.size + 1 }
 
   if top > 0 {
-    greedy_forest_crosses(all, top - 1, split)
-    before = links_of(all)[..top - 1]
+    tried_links_cross_no_more(all, top - 1, least, is_heavy, split)
+    forest.one_more_is_tried(links_of(all), top - 1, least, is_heavy)
+    before = tried_before(links_of(all), top - 1, least, is_heavy)
     pieces.uncrossed_split_keeps_pieces(before, split.one_side, all[top - 1].link.source)
     pieces.uncrossed_split_keeps_pieces(before, split.one_side, all[top - 1].link.target)
+  } else if not is_heavy {
+    tried_links_cross_no_more(all, all.size, least, true, split)
   }
 }
 
-pub proof fn grown_forest_spans(all: [RankedLink], least: F64) {
+proof fn every_link_is_tried(found: [Link], least: F64) {
+  claim is_permutation(tried_before(found, found.size, least, false), found)
+}
+
+// However the nodes are split in two, if any link crosses the split then one in the forest does.
+pub proof fn forest_spans(all: [RankedLink], least: F64, split: Split) {
   require is_grown_for(all, least)
 
-  claim forest_spans(all)
+  claim if any ranked in all { split.is_crossed_by(ranked.link) } {
+    any ranked in all { ranked.is_in_forest and split.is_crossed_by(ranked.link) }
+  }
 
-  tried = heavy_first(all, least)
-  heavy_first_is_greedy(all, least)
-  prove every split: Split {
-    if every ranked in all {
-      not (ranked.is_in_forest and split.is_crossed_by(ranked.link))
-    } {
-      every ranked in all { not split.is_crossed_by(ranked.link) }
+  if every ranked in all {
+    not (ranked.is_in_forest and split.is_crossed_by(ranked.link))
+  } {
+    tried_links_cross_no_more(all, all.size, least, false, split)
+    every_link_is_tried(links_of(all), least)
+    prove every link in links_of(all) { not split.is_crossed_by(link) }
+  }
+}
+
+// Each link of the forest removes a piece when it's tried, and no other link does.
+proof fn count_tried_pieces(
+  all: [RankedLink],
+  top: Int,
+  least: F64,
+  is_heavy: Bool,
+  node_count: Size,
+) {
+  require is_grown_for(all, least), 0 <= top <= all.size
+  require pieces.are_within(links_of(all), node_count)
+
+  spec found = links_of(all)
+
+  claim pieces.count(tried_before(found, top, least, is_heavy), node_count)
+    == pieces.count(tried_before(found, 0, least, is_heavy), node_count)
+      - all[..top].count(ranked => ranked.is_heavy(least) == is_heavy and ranked.is_in_forest)
+
+  if top > 0 {
+    count_tried_pieces(all, top - 1, least, is_heavy, node_count)
+    forest.one_more_is_tried(found, top - 1, least, is_heavy)
+    if all[top - 1].is_heavy(least) == is_heavy {
+      pieces.count_with_one_more(tried_before(found, top, least, is_heavy), node_count)
     }
-  } by {
-    greedy_forest_crosses(tried, tried.size, split)
   }
 }
 
 // The links that pass are the first that the forest tries.
-proof fn top_ranks_pass(all: [RankedLink], threshold: F64, least: F64) {
-  require is_in_order(all)
-
-  spec passing = all.filter(ranked => ranked.passes(threshold, least))
-  spec heavy = all.filter(ranked => ranked.is_heavy(least))
-
-  claim passing.size <= heavy.size and identical(passing, heavy[..passing.size])
-
-  if all.last() is some(last) {
-    before = all[..all.size - 1]
-    top_ranks_pass(before, threshold, least)
-  }
-}
-
 proof fn count_passing_pieces(all: [RankedLink], threshold: F64, least: F64, node_count: Size) {
   require is_in_order(all), is_grown_for(all, least), pieces.are_within(links_of(all), node_count)
 
@@ -152,12 +136,35 @@ proof fn count_passing_pieces(all: [RankedLink], threshold: F64, least: F64, nod
   claim pieces.count(links_of(passing), node_count)
     == node_count - all.count(ranked => ranked.passes(threshold, least) and ranked.is_in_forest)
 
-  tried = heavy_first(all, least)
-  heavy_first_is_greedy(all, least)
-  top_ranks_pass(all, threshold, least)
-  prove identical(passing, tried[..passing.size])
-  prove identical(links_of(passing), links_of(tried)[..passing.size])
-  count_top_pieces(tried, passing.size, node_count)
+  top = all.find_where(ranked => not (ranked.adjusted_p_value <= threshold)) else all.size
+  top_ranks_pass(all, top, all.size, threshold, least)
+  count_tried_pieces(all, top, least, true, node_count)
+  prove identical(all[..all.size], all)
+  prove tried_before(links_of(all), 0, least, true).is_empty()
+  prove pieces.count(tried_before(links_of(all), 0, least, true), node_count) == node_count
+  prove identical(links_of(passing), tried_before(links_of(all), top, least, true))
+  count_same(
+    all[..top],
+    ranked => ranked.is_heavy(least) == true and ranked.is_in_forest,
+    ranked => ranked.is_heavy(least) and ranked.is_in_forest,
+  )
+}
+
+proof fn top_ranks_pass(all: [RankedLink], top: Int, end: Int, threshold: F64, least: F64) {
+  require 0 <= top <= all.size, 0 <= end <= all.size
+  require every at, ranked in all { (ranked.adjusted_p_value <= threshold) == (at < top) }
+
+  claim identical(
+    links_of(all[..end].filter(ranked => ranked.passes(threshold, least))),
+    tried_before(links_of(all), min(top, end), least, true),
+  )
+  claim all[..end].count(ranked => ranked.passes(threshold, least) and ranked.is_in_forest)
+    == all[..min(top, end)].count(ranked => ranked.is_heavy(least) and ranked.is_in_forest)
+
+  if end > 0 {
+    top_ranks_pass(all, top, end - 1, threshold, least)
+    forest.one_more_is_tried(links_of(all), end - 1, least, true)
+  }
 }
 
 proof fn count_all_pieces(all: [RankedLink], least: F64, node_count: Size) {
@@ -166,14 +173,21 @@ proof fn count_all_pieces(all: [RankedLink], least: F64, node_count: Size) {
   claim pieces.count(links_of(all), node_count)
     == node_count - all.count(ranked => ranked.is_in_forest)
 
-  tried = heavy_first(all, least)
-  heavy_first_is_greedy(all, least)
-  count_top_pieces(tried, tried.size, node_count)
-  permutation_map(tried, all, ranked => ranked.link)
+  tried = tried_before(links_of(all), all.size, least, false)
+  every_link_is_tried(links_of(all), least)
+  count_tried_pieces(all, all.size, least, true, node_count)
+  count_tried_pieces(all, all.size, least, false, node_count)
+  prove identical(all[..all.size], all)
+  prove pieces.count(tried_before(links_of(all), 0, least, true), node_count) == node_count
+  prove identical(
+    tried_before(links_of(all), 0, least, false),
+    tried_before(links_of(all), all.size, least, true),
+  )
+  prove pieces.count(tried, node_count) == node_count - all.count(ranked => ranked.is_in_forest)
   pieces.links_connect_their_ends(links_of(all))
-  pieces.links_connect_their_ends(links_of(tried))
-  pieces.leave_no_more_pieces(links_of(tried), links_of(all), node_count)
-  pieces.leave_no_more_pieces(links_of(all), links_of(tried), node_count)
+  pieces.links_connect_their_ends(tried)
+  pieces.leave_no_more_pieces(tried, links_of(all), node_count)
+  pieces.leave_no_more_pieces(links_of(all), tried, node_count)
 }
 
 // No other way to join up the links that pass takes fewer links than the rest of the forest.
@@ -216,11 +230,11 @@ pub proof fn count_kept_pieces(
 
   if preserve {
     // The kept links have the whole forest, so they leave the same pieces as all the links do.
-    grown_forest_spans(all, least)
     pieces.links_connect_their_ends(kept)
     pieces.links_connect_their_ends(links_of(all))
     prove every link in links_of(all) { pieces.connect_ends_of(kept, link) } by {
       split = Split { one_side: pieces.piece_of(kept, link.source, node_count) }
+      forest_spans(all, least, split)
       prove every other in kept { not split.is_crossed_by(other) }
     }
 

@@ -43,8 +43,8 @@ proof fn spell_survivors(
   require network.survivors_with_least_weight(threshold, least, preserve) returns _
   require identical(network.survivors_with_least_weight(threshold, least, preserve), kept)
 
-  spec chosen = ranking.regrown(network.ranked, least)
-    .filter(ranked => ranked.is_kept(threshold, least, preserve))
+  spec chosen =
+    forest.grown(network.ranked, least).filter(ranked => ranked.is_kept(threshold, least, preserve))
 
   claim network.spells(kept, ranking.links_of(chosen))
 }
@@ -85,8 +85,8 @@ internal proof fn survivors_are_edges(
   }
 
   spell_all(network, all)
-  regrown = ranking.regrown(network.ranked, least)
-  chosen = regrown.filter(ranked => ranked.is_kept(threshold, least, preserve))
+  grown = forest.grown(network.ranked, least)
+  chosen = grown.filter(ranked => ranked.is_kept(threshold, least, preserve))
   prove every ranked in chosen {
     any at in 0..all.size {
       identical(ranked, RankedLink { ..network.ranked[at], is_in_forest: ranked.is_in_forest })
@@ -105,11 +105,10 @@ internal proof fn kept_are_in_order(
   preserve: Bool,
 ) {
   claim ranking.is_in_order(
-    ranking.regrown(network.ranked, least)
-      .filter(ranked => ranked.is_kept(threshold, least, preserve))
+    forest.grown(network.ranked, least).filter(ranked => ranked.is_kept(threshold, least, preserve))
   )
 
-  spanning.regrown_is_grown(network.ranked, least)
+  spanning.growing_keeps_the_order(network.ranked, least)
 }
 
 internal proof fn kept_stay_kept(
@@ -121,10 +120,10 @@ internal proof fn kept_stay_kept(
 ) {
   require tight <= loose
 
-  spec regrown = ranking.regrown(network.ranked, least)
+  spec grown = forest.grown(network.ranked, least)
 
-  claim every ranked in regrown.filter(ranked => ranked.is_kept(tight, least, preserve)) {
-    any other in regrown.filter(other => other.is_kept(loose, least, preserve)) {
+  claim every ranked in grown.filter(ranked => ranked.is_kept(tight, least, preserve)) {
+    any other in grown.filter(other => other.is_kept(loose, least, preserve)) {
       identical(ranked, other)
     }
   }
@@ -186,8 +185,8 @@ internal proof fn distinct_by_name(
     has_no_repeat(kept, direction)
   }
 
-  regrown = ranking.regrown(network.ranked, least)
-  numbered = ranking.links_of(regrown.filter(ranked => ranked.is_kept(threshold, least, preserve)))
+  grown = forest.grown(network.ranked, least)
+  numbered = ranking.links_of(grown.filter(ranked => ranked.is_kept(threshold, least, preserve)))
   prove links.are_distinct(numbered, direction)
   if network.survivors_with_least_weight(threshold, least, preserve) returns kept {
     // No two nodes have the same name.
@@ -218,38 +217,38 @@ internal proof fn fewest_connectors(
   claim network.survivors_with_least_weight(threshold, least, true).count(edge => edge.is_connector)
     <= rival.size
 
-  regrown = ranking.regrown(network.ranked, least)
-  spanning.regrown_is_grown(network.ranked, least)
+  grown = forest.grown(network.ranked, least)
+  spanning.growing_keeps_the_order(network.ranked, least)
   spell_all(network, all)
   spell_survivors(network, threshold, least, false, passing)
   filter_same(
-    regrown,
+    grown,
     ranked => ranked.is_kept(threshold, least, false),
     ranked => ranked.passes(threshold, least),
   )
-  no_rival_by_name(network, regrown, threshold, least, passing, all, rival)
+  no_rival_by_name(network, grown, threshold, least, passing, all, rival)
 }
 
 proof fn no_rival_by_name(
   network: Network,
-  regrown: [RankedLink],
+  grown: [RankedLink],
   threshold: F64,
   least: F64,
   passing: [Survivor],
   all: [Survivor],
   rival: [Survivor],
 ) {
-  spec passing_links = ranking.links_of(regrown.filter(ranked => ranked.passes(threshold, least)))
+  spec passing_links = ranking.links_of(grown.filter(ranked => ranked.passes(threshold, least)))
 
-  require ranking.is_in_order(regrown), spanning.is_grown_for(regrown, least)
-  require network.spells(all, ranking.links_of(regrown)), network.spells(passing, passing_links)
+  require ranking.is_in_order(grown), forest.is_grown_for(grown, least)
+  require network.spells(all, ranking.links_of(grown)), network.spells(passing, passing_links)
   require every edge in rival {
     any other in all { edge.source == other.source and edge.target == other.target }
   }
 
   require every edge in all { are_connected(passing + rival, edge.source, edge.target) }
 
-  claim regrown.count(ranked => ranked.is_in_forest and not ranked.passes(threshold, least))
+  claim grown.count(ranked => ranked.is_in_forest and not ranked.passes(threshold, least))
     <= rival.size
 
   nodes = network.nodes
@@ -259,7 +258,7 @@ proof fn no_rival_by_name(
     weight: edge.weight,
   })
 
-  prove every link in ranking.links_of(regrown) {
+  prove every link in ranking.links_of(grown) {
     pieces.connect_ends_of(passing_links + rival_links, link)
   } by {
     connected_by_name(
@@ -271,10 +270,10 @@ proof fn no_rival_by_name(
     )
   }
 
-  spanning.no_rival_is_smaller(regrown, threshold, least, rival_links, nodes.count())
+  spanning.no_rival_is_smaller(grown, threshold, least, rival_links, nodes.count())
 }
 
-internal proof fn forest_is_greedy(network: Network, all: [Survivor]) {
+internal proof fn forest_joins_higher_pieces(network: Network, all: [Survivor]) {
   require network.survivors(1.0) returns _, identical(network.survivors(1.0), all)
 
   claim all.size == network.ranked.size
@@ -282,6 +281,7 @@ internal proof fn forest_is_greedy(network: Network, all: [Survivor]) {
     network.ranked[at].is_in_forest == not are_connected(all[..at], edge.source, edge.target)
   } by {
     numbered = ranking.links_of(network.ranked)
+    spanning.heavy_link_joins_higher_pieces(network.ranked, at, 0.0)
     connected_by_name(network, all[..at], numbered[..at], numbered[at].source, numbered[at].target)
   }
 }
@@ -309,16 +309,15 @@ internal proof fn connectors_are_in_forest(
 
 // Restates the claim that the forest spans the network, for a split that's given by names.
 internal proof fn forest_crosses(network: Network, least: LeastWeight, one_side: [Text]) {
-  spec regrown = ranking.regrown(network.ranked, least)
+  spec grown = forest.grown(network.ranked, least)
 
   claim if any ranked in network.ranked { network.crosses(ranked, one_side) } {
-    any ranked in regrown { ranked.is_in_forest and network.crosses(ranked, one_side) }
+    any ranked in grown { ranked.is_in_forest and network.crosses(ranked, one_side) }
   }
 
-  spanning.grown_forest_spans(regrown, least)
   split = Split { one_side: network.nodes.ids_of(one_side) }
-
-  prove every ranked in regrown {
+  spanning.forest_spans(grown, least, split)
+  prove every ranked in grown {
     split.is_crossed_by(ranked.link) == network.crosses(ranked, one_side)
   }
 }
@@ -345,16 +344,16 @@ internal proof fn light_forest_joins_heavy_pieces(
   require identical(network.survivors_with_least_weight(1.0, least), heavy)
 
   spec nodes = network.nodes
-  spec regrown = ranking.regrown(network.ranked, least)
+  spec grown = forest.grown(network.ranked, least)
 
-  claim every ranked in regrown { max(ranked.link.source, ranked.link.target) < nodes.count() }
-  claim every at, ranked in regrown {
+  claim every ranked in grown { max(ranked.link.source, ranked.link.target) < nodes.count() }
+  claim every at, ranked in grown {
     if ranked.is_in_forest and not ranked.is_heavy(least) {
       not are_connected(heavy, nodes.name(ranked.link.source), nodes.name(ranked.link.target))
     }
   } by {
-    numbered = ranking.links_of(regrown.filter(other => other.is_heavy(least)))
-    spanning.light_link_joins_heavy_pieces(regrown, at, least)
+    numbered = ranking.links_of(grown.filter(other => other.is_heavy(least)))
+    spanning.light_link_joins_heavy_pieces(grown, at, least)
     connected_by_name(network, heavy, numbered, ranked.link.source, ranked.link.target)
   }
 
@@ -407,7 +406,7 @@ internal proof fn step_is_a_heavy_edge(
   all: [Survivor],
 ) {
   require network.survivors(1.0) returns _, identical(network.survivors(1.0), all)
-  require curve.steps_through(points, ranking.regrown(network.ranked, least), least)
+  require curve.steps_through(points, forest.grown(network.ranked, least), least)
   require points.last()?.threshold == 1.0
 
   claim every at in 1..points.size - 1 {
@@ -417,7 +416,7 @@ internal proof fn step_is_a_heavy_edge(
   }
 
   spell_all(network, all)
-  prove every at, ranked in ranking.regrown(network.ranked, least) {
+  prove every at, ranked in forest.grown(network.ranked, least) {
     identical(all[at].weight, ranked.link.weight)
       and identical(all[at].adjusted_p_value, ranked.adjusted_p_value)
   }
@@ -444,25 +443,25 @@ internal proof fn point_describes_survivors(
   require network.survivors_with_least_weight(threshold, least, preserve) returns _
   require identical(network.survivors_with_least_weight(threshold, least, preserve), kept)
 
-  spec regrown = ranking.regrown(network.ranked, least)
+  spec grown = forest.grown(network.ranked, least)
 
-  require curve.describes(point, regrown, network.nodes.count(), least, preserve)
-  require every ranked in regrown {
+  require curve.describes(point, grown, network.nodes.count(), least, preserve)
+  require every ranked in grown {
     ranked.passes(threshold, least) == ranked.passes(point.threshold, least)
   }
 
   claim point.edges == kept.size and point.connectors == kept.count(edge => edge.is_connector)
   claim point.nodes == network.linked_count(kept) and point.components == network.piece_count(kept)
 
-  chosen = regrown.filter(ranked => ranked.is_kept(threshold, least, preserve))
-  count_connectors(regrown, threshold, least, preserve)
+  chosen = grown.filter(ranked => ranked.is_kept(threshold, least, preserve))
+  count_connectors(grown, threshold, least, preserve)
   count_same(
-    regrown,
+    grown,
     ranked => ranked.passes(threshold, least),
     ranked => ranked.passes(point.threshold, least),
   )
   filter_same(
-    regrown,
+    grown,
     ranked => ranked.is_kept(threshold, least, preserve),
     ranked => ranked.is_kept(point.threshold, least, preserve),
   )
@@ -472,9 +471,9 @@ internal proof fn point_describes_survivors(
   numbered = ranking.links_of(chosen)
   spell_survivors(network, threshold, least, preserve, kept)
   pieces_by_name(network, kept, numbered)
-  spanning.regrown_is_grown(network.ranked, least)
-  spanning.count_kept_pieces(regrown, threshold, least, preserve, network.nodes.count())
-  nodes_by_name(network, regrown, point.threshold, least, preserve, kept)
+  spanning.growing_keeps_the_order(network.ranked, least)
+  spanning.count_kept_pieces(grown, threshold, least, preserve, network.nodes.count())
+  nodes_by_name(network, grown, point.threshold, least, preserve, kept)
 }
 
 proof fn nodes_by_name(
@@ -503,8 +502,8 @@ proof fn forest_serves(network: Network, threshold: Threshold, least: LeastWeigh
   require least == 0.0 or not preserve
 
   spec stored = network.ranked.filter(ranked => ranked.is_kept(threshold, least, preserve))
-  spec chosen = ranking.regrown(network.ranked, least)
-    .filter(ranked => ranked.is_kept(threshold, least, preserve))
+  spec chosen =
+    forest.grown(network.ranked, least).filter(ranked => ranked.is_kept(threshold, least, preserve))
 
   claim stored.size == chosen.size
   claim every at, ranked in chosen {
@@ -515,13 +514,8 @@ proof fn forest_serves(network: Network, threshold: Threshold, least: LeastWeigh
     == chosen.count(ranked => not ranked.passes(threshold, least))
 
   if preserve {
-    spanning.regrown_is_unchanged(network.ranked, least)
+    spanning.growing_again_changes_nothing(network.ranked, least)
   } else {
-    spanning.forest_is_unused(
-      ranking.regrown(network.ranked, least),
-      network.ranked,
-      threshold,
-      least,
-    )
+    spanning.forest_is_unused(forest.grown(network.ranked, least), network.ranked, threshold, least)
   }
 }
