@@ -11,7 +11,7 @@ import ./core/disparity
 import ./core/forest
 import ./core/labels
 import ./core/links { Link, NodeId }
-import ./core/margins { Margins, StratumId }
+import ./core/margins { Margins, Place }
 import ./core/names { Names }
 import ./core/pieces
 import ./core/ranking { RankedLink, rank }
@@ -144,8 +144,8 @@ export fn Network.from_memberships(
   }
 
   members = Roster.new(memberships)
-  stratum_of = List.filled(members.groups.count(), StratumId(0))
-  score_pairs(memberships, members, stratum_of, Set(), correction)
+  places = stratify.all_together(members)
+  score_pairs(memberships, members, places, correction)
 }
 
 // Finds the same pairs as `from_memberships`, but has chance work within each stratum of groups.
@@ -175,21 +175,15 @@ export fn Network.from_stratified_memberships(
   }
 
   members = Roster.new(memberships)
-  stratum_of = stratify.assign(strata, members)
-  prove if every stratum in stratum_of { stratum == 0 } {
-    identical(stratum_of, List.filled(members.groups.count(), StratumId(0)))
-  }
-
-  left_out = stratify.left_out(strata, members, stratum_of)
-  score_pairs(memberships, members, stratum_of, left_out, correction)
+  places = stratify.assign(strata, members)
+  score_pairs(memberships, members, places, correction)
 }
 
 // The memberships themselves are only for the proofs.
 fn score_pairs(
   memberships: [Membership],
   take members: Roster,
-  stratum_of: [StratumId],
-  left_out: Set<StratumId>,
+  places: [Place],
   correction: Correction,
 ) -> Network {
   proved require members.holds(memberships)
@@ -198,16 +192,15 @@ fn score_pairs(
   }
 
   claim result.has_pairs_of(memberships)
-  claim every stratum in stratum_of { stratum < result.stratum_count() }
   claim identical(result.nodes, (old members).items)
   claim if (old members).has_only_solo_groups() { result.ranked.is_empty() }
-  claim result.margins is some(kept) and kept.has_sizes_of(stratum_of)
+  claim result.margins is some(kept) and kept.has_sizes_of(places)
 
   var found = members.to_links()
   proof roster.links_match_memberships(members, memberships, found)
   proof roster.solo_groups_make_no_link(members, memberships, found)
   links.sort_heaviest_first(edit found)
-  chance = Margins.new(members.groups_of, stratum_of, left_out)
+  chance = Margins.new(members.groups_of, places)
   p_values = chance.p_values(found)
 
   // Any pair could have come to share a group by chance, so those that share none count too.

@@ -16,6 +16,13 @@ pub fn grow(take all: List<RankedLink>, least_weight: F64) -> List<RankedLink> {
   proved require least_weight >= 0.0 and every ranked in all { ranked.is_heavy(0.0) }
 
   claim identical(result, grown(old all, least_weight))
+  claim every ranked in result {
+    any given in old all { identical(ranked.link, given.link) }
+  }
+
+  claim every given in old all {
+    any ranked in result { identical(ranked.link, given.link) }
+  }
 
   var components = UnionFind.new()
   try_each(edit all, edit components, least_weight, is_heavy: true)

@@ -7,11 +7,16 @@ import ./links { Link, NodeId }
 // Strata are numbered from 0, with no gaps.
 pub type StratumId = u32
 
+// Where a group stands. One that isn't shareable still counts in its stratum's size, but chance
+// puts no item in it. A stratum's groups are all shareable, or none is.
+pub data Place { stratum: StratumId, is_shareable: Bool }
+
+// How many of a stratum's groups an item joined.
 type Tally { stratum: StratumId, joined: u32 }
 
 pub type Margins {
   stratum_sizes: List<Size>,
-  // Each item has a tally for each stratum that it's in, in ascending order.
+  // Each item has a tally for each shareable stratum that it's in, in ascending order.
   tallies: List<Tally>,
   // Where each item's tallies begin, and then where the last one's end.
   starts: List<Size>,
@@ -21,23 +26,19 @@ pub type Margins {
   },
     every at in 1..starts.size { starts[at - 1] <= starts[at] <= tallies.size }
 
-// Takes each item's groups, and each group's stratum. A stratum that's left out is still counted,
-// but no item is in it. No two items may share one of its groups.
-pub fn Margins.new(
-  groups_of: [List<NodeId>],
-  stratum_of: [StratumId],
-  left_out: Set<StratumId>,
-) -> Margins {
+// Takes each item's groups, and each group's place.
+pub fn Margins.new(groups_of: [List<NodeId>], places: [Place]) -> Margins {
   claim result.item_count() == groups_of.size
-  claim every stratum in stratum_of { stratum < result.stratum_count() }
-  claim result.has_sizes_of(stratum_of)
+  claim result.has_sizes_of(places)
 
-  stratum_sizes = sizes_of(stratum_of)
+  stratum_sizes = sizes_of(places)
   var tallies = List<Tally>(), starts: List<Size> = [0], strata = List<StratumId>()
   for groups in groups_of {
     strata.clear()
-    for group in groups { strata.push(stratum_of[group]) }
-    if not left_out.is_empty() { strata.retain(stratum => not left_out.has(stratum)) }
+    for group in groups {
+      if places[group].is_shareable { strata.push(places[group].stratum) }
+    }
+
     strata.sort()
     for at, stratum in strata {
       if at == 0 or strata[at - 1] != stratum { tallies.push(Tally { stratum, joined: 0 }) }
@@ -50,25 +51,23 @@ pub fn Margins.new(
   Margins { stratum_sizes, tallies, starts }
 }
 
-fn sizes_of(stratum_of: [StratumId]) -> List<Size> {
-  claim every stratum in stratum_of { stratum < result.size }
+fn sizes_of(places: [Place]) -> List<Size> {
+  claim are_sizes_of(result, places)
 
   var sizes = List<Size>()
-  for stratum in stratum_of {
-    sizes.grow_to(Int(stratum) + 1, 0)
-    sizes[stratum] += 1
+  for at, place in places {
+    invariant are_sizes_of(sizes, places[..at])
+
+    sizes.grow_to(Int(place.stratum) + 1, 0)
+    sizes[place.stratum] += 1
   }
 
   sizes
 }
 
-pub spec fn Margins.has_sizes_of(self, stratum_of: [StratumId]) -> Bool {
-  sizes_of(stratum_of) returns _ and identical(@stratum_sizes, sizes_of(stratum_of))
-}
-
 fn Margins.tallies_of(self, item: Int) -> [Tally] { @tallies[@starts[item]..@starts[item + 1]] }
 
-pub spec fn Margins.item_count(self) -> Int { @starts.size - 1 }
+pub fn Margins.item_count(self) -> Int { @starts.size - 1 }
 
 pub fn Margins.stratum_count(self) -> Int { @stratum_sizes.size }
 
@@ -77,7 +76,9 @@ pub fn Margins.lone_group_count(self) -> Int { @stratum_sizes.count(size => size
 // Returns the p-value of each link, whose weight is the number of groups that its items share.
 pub fn Margins.p_values(self, found: [Link]) -> List<F64> {
   // This gives the same answers sooner, so that those who don't use strata don't pay for them.
-  if @stratum_count() == 1 {
+  // With one stratum, no item has two tallies. So if there are as many tallies as items, each has
+  // just one, which is at the item's own index.
+  if @stratum_count() == 1 and @tallies.size == @item_count() {
     return found.map(
       link => @picks(@tallies[link.source], @tallies[link.target]).p_value(shared(link))
     )
@@ -142,4 +143,17 @@ fn count_before(sorted: [Tally], stratum: StratumId) -> Int {
   var end = 1
   while end < sorted.size and sorted[end].stratum < stratum { end *= 2 }
   1 + sorted[1..min(end, sorted.size)].partition_point(tally => tally.stratum < stratum)
+}
+
+// The rest of this file is only for proofs.
+
+pub spec fn Margins.has_sizes_of(self, places: [Place]) -> Bool {
+  are_sizes_of(@stratum_sizes, places)
+}
+
+// Whether it counts the groups of each stratum, up to the last that has any.
+spec fn are_sizes_of(sizes: [Size], places: [Place]) -> Bool {
+  (every place in places { place.stratum < sizes.size })
+    and (every stratum, size in sizes { size == places.count(place => place.stratum == stratum) })
+    and (sizes.is_empty() or any place in places { place.stratum == sizes.size - 1 })
 }

@@ -1,7 +1,7 @@
 // Sorts groups into strata, so that chance compares each group only with those like it.
 import ./labels { GroupLabel, InvalidLabels }
 import ./links { NodeId }
-import ./margins { StratumId }
+import ./margins { Place, StratumId }
 import ./roster { Roster }
 
 // Which groups are alike.
@@ -14,40 +14,44 @@ pub type Strata =
   // Those with the same label and the same size.
   | by_both(List<GroupLabel>)
 
-// Returns the stratum of each of the roster's groups.
-pub fn assign(strata: Strata, members: Roster) -> List<StratumId> fails InvalidLabels {
+// Returns the place of each of the roster's groups.
+pub fn assign(strata: Strata, members: Roster) -> List<Place> fails InvalidLabels {
   claim if succeeds { result.size == members.groups.count() }
   claim if succeeds and strata is not :by_label(_) { keeps_sizes_apart(result, members) }
 
+  // One stratum is the same as none, unless it has only groups with one member.
+  claim if succeeds and every place in result { place.stratum == 0 } {
+    identical(result, all_together(members)) or members.has_only_solo_groups()
+  }
+
   match strata {
-    :by_size => numbered(members.group_sizes())
+    :by_size => {
+      size_of = members.group_sizes()
+      with_sizes(numbered(size_of), size_of)
+    }
     :by_label(given) => numbered(labels.of_groups(given, members.groups))
+      .map(stratum => Place { stratum, is_shareable: true })
     :by_both(given) => {
       label_of = labels.of_groups(given, members.groups)
       size_of = members.group_sizes()
-      numbered(List.filled_by(label_of.size, group => (label_of[group], size_of[group])))
+      keys = List.filled_by(label_of.size, group => (label_of[group], size_of[group]))
+      with_sizes(numbered(keys), size_of)
     }
   }
 }
 
-// Returns the strata that chance leaves out, given each group's. Nobody can share a group with one
-// member, and by size or by both, those have strata to themselves.
-pub fn left_out(strata: Strata, members: Roster, stratum_of: [StratumId]) -> Set<StratumId> {
-  proved require stratum_of.size == members.groups.count()
-  proved require strata is :by_label(_) or keeps_sizes_apart(stratum_of, members)
+// Returns the places that the roster's groups have without strata.
+pub fn all_together(members: Roster) -> List<Place> {
+  List.filled(members.groups.count(), Place { stratum: 0, is_shareable: true })
+}
 
-  claim if every stratum in stratum_of { stratum == 0 } {
-    identical(result, Set()) or members.has_only_solo_groups()
-  }
-
-  var solo = Set<StratumId>()
-  if strata is :by_label(_) { return solo }
-
-  for group, size in members.group_sizes() {
-    if size == 1 { solo.add(stratum_of[group]) }
-  }
-
-  solo
+// Nobody can share a group with one member. Chance can allow for that where strata keep sizes
+// apart, since such groups then have strata to themselves.
+fn with_sizes(stratum_of: [StratumId], size_of: [Int]) -> List<Place> {
+  List.filled_by(stratum_of.size, group => Place {
+    stratum: stratum_of[group],
+    is_shareable: size_of[group] != 1,
+  })
 }
 
 // Gives equal keys the same number. The numbers follow the keys' order, so that strata are always
@@ -66,10 +70,10 @@ fn numbered<K: Key + Ordered + Copy>(keys: [K]) -> List<StratumId> {
 
 // The rest of this file is only for proofs.
 
-spec fn keeps_sizes_apart(stratum_of: [StratumId], members: Roster) -> Bool {
+spec fn keeps_sizes_apart(places: [Place], members: Roster) -> Bool {
   every a: NodeId {
     every b: NodeId {
-      if max(a, b) < stratum_of.size and stratum_of[a] == stratum_of[b] {
+      if max(a, b) < places.size and places[a].stratum == places[b].stratum {
         members.size_of(a) == members.size_of(b)
       }
     }
