@@ -77,33 +77,7 @@ export fn Network.from_edges(
   correction: Correction = :benjamini_hochberg,
   direction: Direction = :undirected,
 ) -> Network fails InvalidEdge {
-  // No edge is invented, changed or lost.
-  claim if succeeds {
-    every ranked in result.ranked {
-      any edge in edges { weighted.stands_for(ranked.link, edge, result.nodes) }
-    }
-  }
-
-  claim if succeeds {
-    every edge in edges {
-      edge.weight == 0.0
-        or any ranked in result.ranked { weighted.stands_for(ranked.link, edge, result.nodes) }
-    }
-  }
-
-  claim if succeeds {
-    links.are_distinct(ranking.links_of(result.ranked), direction)
-  }
-
-  claim if succeeds {
-    result.edge_count() == edges.count(edge => edge.weight != 0.0)
-  }
-
-  claim if succeeds {
-    every name: Text {
-      result.nodes.all().has(name) == weighted.is_an_end(name, edges)
-    }
-  }
+  claim if succeeds { result.has_edges_of(edges, direction) }
 
   // Just the invalid lists are refused, and a refusal names an edge that's at fault.
   claim succeeds == weighted.are_valid(edges, direction)
@@ -125,23 +99,7 @@ export fn Network.from_memberships(
   memberships: [Membership],
   correction: Correction = :benjamini_hochberg,
 ) -> Network {
-  claim every ranked in result.ranked {
-    roster.has_exact_count(ranked.link, result.nodes, memberships)
-  }
-
-  claim links.are_distinct(ranking.links_of(result.ranked), :undirected)
-  claim every name: Text {
-    result.nodes.all().has(name) == roster.is_an_item(name, memberships)
-  }
-
-  // No pair that shares a group is missed.
-  claim every a in memberships {
-    every b in memberships {
-      if a.group == b.group and a.item != b.item {
-        any ranked in result.ranked { roster.joins(ranked.link, result.nodes, a.item, b.item) }
-      }
-    }
-  }
+  claim result.has_pairs_of(memberships)
 
   members = Roster.new(memberships)
   places = stratify.all_together(members)
@@ -156,7 +114,7 @@ export fn Network.from_stratified_memberships(
 ) -> Network fails InvalidLabels {
   claim if succeeds { result.has_pairs_of(memberships) }
 
-  // One stratum is the same as none, to the last bit. If it's left out, there's no pair to score.
+  // One stratum is the same as none, to the last bit. If nobody can share it, there's no pair.
   claim if succeeds and result.stratum_count() <= 1 {
     if Network.from_memberships(memberships, correction) returns plain {
       identical(result, plain) or are_alike_and_edgeless(result, plain)
@@ -165,74 +123,11 @@ export fn Network.from_stratified_memberships(
 
   // Just the bad lists of labels are refused, and a refusal names the first group that's at fault.
   claim succeeds == every given in memberships { stratify.can_place(strata, given.group) }
-  claim if fails InvalidLabels(refusal) {
-    stratify.labels_of(strata) is some(listed)
-      and labels.has_flaw(listed, refusal.group, refusal.flaw)
-      and (any given in memberships { given.group == refusal.group })
-      and every given in memberships {
-        given.group >= refusal.group or stratify.can_place(strata, given.group)
-      }
-  }
+  claim if fails InvalidLabels(refusal) { stratify.is_justified(refusal, memberships, strata) }
 
   members = Roster.new(memberships)
   places = stratify.assign(strata, members)
   score_pairs(memberships, members, places, correction)
-}
-
-// The memberships themselves are only for the proofs.
-fn score_pairs(
-  memberships: [Membership],
-  take members: Roster,
-  places: [Place],
-  correction: Correction,
-) -> Network {
-  proved require members.holds(memberships)
-  proved require every name: Text {
-    members.items.all().has(name) == roster.is_an_item(name, memberships)
-  }
-
-  claim result.has_pairs_of(memberships)
-  claim identical(result.nodes, (old members).items)
-  claim if (old members).has_only_solo_groups() { result.ranked.is_empty() }
-  claim result.margins is some(kept) and kept.has_sizes_of(places)
-
-  var found = members.to_links()
-  proof roster.links_match_memberships(members, memberships, found)
-  proof roster.solo_groups_make_no_link(members, memberships, found)
-  links.sort_heaviest_first(edit found)
-  chance = Margins.new(members.groups_of, places)
-  p_values = chance.p_values(found)
-
-  // Any pair could have come to share a group by chance, so those that share none count too.
-  item_count = members.items.count()
-  family = Family { candidates: item_count * (item_count - 1) / 2, tests_per_candidate: 1 }
-  ranked = forest.grow(rank(found, p_values, family, correction), 0.0)
-  Network { nodes: members.items, ranked, margins: chance }
-}
-
-// No call can tell two such networks apart.
-spec fn are_alike_and_edgeless(a: Network, b: Network) -> Bool {
-  a.ranked.is_empty()
-    and b.ranked.is_empty()
-    and identical(a.nodes, b.nodes)
-    and a.stratum_count() == b.stratum_count()
-    and a.lone_group_count() == b.lone_group_count()
-}
-
-// Whether it has just these items, and each pair that shares a group once, with its exact count.
-internal spec fn Network.has_pairs_of(self, memberships: [Membership]) -> Bool {
-  (every ranked in @ranked { roster.has_exact_count(ranked.link, @nodes, memberships) })
-    and links.are_distinct(ranking.links_of(@ranked), :undirected)
-    and (every name: Text {
-      @nodes.all().has(name) == roster.is_an_item(name, memberships)
-    })
-    and every a in memberships {
-      every b in memberships {
-        if a.group == b.group and a.item != b.item {
-          any ranked in @ranked { roster.joins(ranked.link, @nodes, a.item, b.item) }
-        }
-      }
-    }
 }
 
 export fn Network.node_count(self) -> Int {
@@ -259,11 +154,7 @@ export fn Network.survivors(
   threshold: Threshold,
   preserve_connectivity: Bool = false,
 ) -> List<Survivor> {
-  spec chosen = @ranked.filter(ranked => ranked.is_kept(threshold, 0.0, preserve_connectivity))
-
-  claim identical(result, chosen.map(ranked => @survivor(ranked, threshold, 0.0)))
-  claim result.count(kept => kept.is_connector)
-    == chosen.count(ranked => not ranked.passes(threshold, 0.0))
+  claim @lists_kept(result, @ranked, threshold, 0.0, preserve_connectivity)
 
   proof spanning.growing_again_changes_nothing(@ranked, 0.0)
   @survivors_with_least_weight(threshold, 0.0, preserve_connectivity)
@@ -278,11 +169,8 @@ export fn Network.survivors_with_least_weight(
   preserve_connectivity: Bool = false,
 ) -> List<Survivor> {
   spec all = forest.grown(@ranked, least_weight)
-  spec chosen = all.filter(ranked => ranked.is_kept(threshold, least_weight, preserve_connectivity))
 
-  claim identical(result, chosen.map(ranked => @survivor(ranked, threshold, least_weight)))
-  claim result.count(kept => kept.is_connector)
-    == chosen.count(ranked => not ranked.passes(threshold, least_weight))
+  claim @lists_kept(result, all, threshold, least_weight, preserve_connectivity)
 
   // Only connectors depend on the forest, which takes a copy of every link to grow again.
   if least_weight == 0.0 or not preserve_connectivity {
@@ -291,52 +179,6 @@ export fn Network.survivors_with_least_weight(
   }
 
   @select(forest.grow(@ranked, least_weight), threshold, least_weight, true)
-}
-
-fn Network.select(
-  self,
-  all: [RankedLink],
-  threshold: Threshold,
-  least_weight: LeastWeight,
-  preserve_connectivity: Bool,
-) -> List<Survivor> {
-  proved require every ranked in all {
-    max(ranked.link.source, ranked.link.target) < @nodes.count()
-  }
-
-  spec chosen = all.filter(ranked => ranked.is_kept(threshold, least_weight, preserve_connectivity))
-
-  claim identical(result, chosen.map(ranked => @survivor(ranked, threshold, least_weight)))
-  claim result.count(kept => kept.is_connector)
-    == chosen.count(ranked => not ranked.passes(threshold, least_weight))
-
-  var kept = List<Survivor>()
-  for ranked in all {
-    if ranked.is_kept(threshold, least_weight, preserve_connectivity) {
-      kept.push(@survivor(ranked, threshold, least_weight))
-    }
-  }
-
-  kept
-}
-
-fn Network.survivor(
-  self,
-  ranked: RankedLink,
-  threshold: Threshold,
-  least_weight: LeastWeight,
-) -> Survivor {
-  proved require max(ranked.link.source, ranked.link.target) < @nodes.count()
-
-  Survivor {
-    source: @nodes.name(ranked.link.source),
-    target: @nodes.name(ranked.link.target),
-    weight: ranked.link.weight,
-    p_value: ranked.p_value,
-    adjusted_p_value: ranked.adjusted_p_value,
-    is_connector: not ranked.passes(threshold, least_weight),
-    expected_shared: @margins?.expected_shared(ranked.link),
-  }
 }
 
 // Returns how much survives at each threshold, from 0 up to 1. There's a point for each of those
@@ -368,4 +210,135 @@ export fn Network.curve_with_least_weight(
 
   grown = forest.grow(@ranked, least_weight)
   curve.sweep(grown, @nodes.count(), least_weight, preserve_connectivity)
+}
+
+// The public calls end here, and their helpers follow.
+
+// Finds the roster's pairs and scores them. The memberships themselves are only for the proofs.
+fn score_pairs(
+  memberships: [Membership],
+  take members: Roster,
+  places: [Place],
+  correction: Correction,
+) -> Network {
+  proved require members.holds(memberships)
+  proved require every name: Text {
+    members.items.all().has(name) == roster.is_an_item(name, memberships)
+  }
+
+  claim result.has_pairs_of(memberships)
+  claim identical(result.nodes, (old members).items)
+  claim if (old members).has_only_solo_groups() { result.ranked.is_empty() }
+  claim result.margins is some(kept) and kept.has_sizes_of(places)
+
+  var found = members.to_links()
+  proof roster.links_match_memberships(members, memberships, found)
+  proof roster.solo_groups_make_no_link(members, memberships, found)
+  links.sort_heaviest_first(edit found)
+  chance = Margins.new(members.groups_of, places)
+  p_values = chance.p_values(found)
+
+  // Any pair could have come to share a group by chance, so those that share none count too.
+  item_count = members.items.count()
+  family = Family { candidates: item_count * (item_count - 1) / 2, tests_per_candidate: 1 }
+  ranked = forest.grow(rank(found, p_values, family, correction), 0.0)
+  Network { nodes: members.items, ranked, margins: chance }
+}
+
+fn Network.select(
+  self,
+  all: [RankedLink],
+  threshold: Threshold,
+  least_weight: LeastWeight,
+  preserve_connectivity: Bool,
+) -> List<Survivor> {
+  proved require every ranked in all {
+    max(ranked.link.source, ranked.link.target) < @nodes.count()
+  }
+
+  claim @lists_kept(result, all, threshold, least_weight, preserve_connectivity)
+
+  var kept = List<Survivor>()
+  for ranked in all {
+    if ranked.is_kept(threshold, least_weight, preserve_connectivity) {
+      kept.push(@survivor(ranked, threshold, least_weight))
+    }
+  }
+
+  kept
+}
+
+fn Network.survivor(
+  self,
+  ranked: RankedLink,
+  threshold: Threshold,
+  least_weight: LeastWeight,
+) -> Survivor {
+  proved require max(ranked.link.source, ranked.link.target) < @nodes.count()
+
+  Survivor {
+    source: @nodes.name(ranked.link.source),
+    target: @nodes.name(ranked.link.target),
+    weight: ranked.link.weight,
+    p_value: ranked.p_value,
+    adjusted_p_value: ranked.adjusted_p_value,
+    is_connector: not ranked.passes(threshold, least_weight),
+    expected_shared: @margins?.expected_shared(ranked.link),
+  }
+}
+
+// The rest of this file is only for proofs.
+
+// Whether it has just these edges' ends, and each edge that has weight once, unchanged.
+spec fn Network.has_edges_of(self, edges: [Edge], direction: Direction) -> Bool {
+  (every ranked in @ranked {
+    any edge in edges { weighted.stands_for(ranked.link, edge, @nodes) }
+  })
+    and (every edge in edges {
+      edge.weight == 0.0 or any ranked in @ranked { weighted.stands_for(ranked.link, edge, @nodes) }
+    })
+    and links.are_distinct(ranking.links_of(@ranked), direction)
+    and @edge_count() == edges.count(edge => edge.weight != 0.0)
+    and every name: Text { @nodes.all().has(name) == weighted.is_an_end(name, edges) }
+}
+
+// Whether it has just these items, and each pair that shares a group once, with its exact count.
+internal spec fn Network.has_pairs_of(self, memberships: [Membership]) -> Bool {
+  (every ranked in @ranked { roster.has_exact_count(ranked.link, @nodes, memberships) })
+    and links.are_distinct(ranking.links_of(@ranked), :undirected)
+    and (every name: Text {
+      @nodes.all().has(name) == roster.is_an_item(name, memberships)
+    })
+    and every a in memberships {
+      every b in memberships {
+        if a.group == b.group and a.item != b.item {
+          any ranked in @ranked { roster.joins(ranked.link, @nodes, a.item, b.item) }
+        }
+      }
+    }
+}
+
+// No call can tell two such networks apart.
+spec fn are_alike_and_edgeless(a: Network, b: Network) -> Bool {
+  a.ranked.is_empty()
+    and b.ranked.is_empty()
+    and identical(a.nodes, b.nodes)
+    and a.stratum_count() == b.stratum_count()
+    and a.lone_group_count() == b.lone_group_count()
+}
+
+// Whether the survivors are just the links that are kept, in order, and marked unless they pass.
+spec fn Network.lists_kept(
+  self,
+  survivors: [Survivor],
+  all: [RankedLink],
+  threshold: Threshold,
+  least: LeastWeight,
+  preserve: Bool,
+) -> Bool {
+  chosen = all.filter(ranked => ranked.is_kept(threshold, least, preserve))
+  (every ranked in all { max(ranked.link.source, ranked.link.target) < @nodes.count() })
+    and identical(survivors, chosen.map(ranked => @survivor(ranked, threshold, least)))
+    and survivors.count(kept => kept.is_connector)
+      == chosen.count(ranked => not ranked.passes(threshold, least))
 }

@@ -68,6 +68,7 @@ pub proof fn passing_edges_survive(
   }
 
   if network.survivors(1.0) returns all { backbone.spell_all(network, all) }
+  backbone.kept_links_survive(network, threshold, least, preserve)
 }
 
 pub proof fn no_edge_comes_twice(
@@ -119,6 +120,11 @@ pub proof fn no_edge_is_lost(edges: [Edge], correction: Correction, direction: D
         given.weight == 0.0 or any kept in all { is_as_given(kept, given) }
       }
     }
+  }
+
+  if Network.from_edges(edges, correction, direction) returns network
+      and network.survivors(1.0) returns all {
+    backbone.spell_all(network, all)
   }
 }
 
@@ -259,7 +265,7 @@ pub proof fn connectivity_is_preserved(
     }
   }
 
-  backbone.forest_crosses(network, least, one_side)
+  backbone.survivors_cross(network, threshold, least, one_side)
 }
 
 pub proof fn given_edges_stay_connected(
@@ -281,7 +287,8 @@ pub proof fn given_edges_stay_connected(
   }
 
   if Network.from_edges(edges, correction, direction) returns network {
-    backbone.forest_crosses(network, least, one_side)
+    backbone.edges_cross(network, edges, direction, one_side)
+    backbone.survivors_cross(network, threshold, least, one_side)
   }
 }
 
@@ -308,7 +315,7 @@ pub proof fn members_stay_connected(
   if pairs_of(memberships, strata, correction) returns network {
     prove network.has_pairs_of(memberships)
     backbone.pairs_cross(network, memberships, one_side)
-    backbone.forest_crosses(network, least, one_side)
+    backbone.survivors_cross(network, threshold, least, one_side)
   }
 }
 

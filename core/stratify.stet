@@ -2,7 +2,7 @@
 import ./labels { GroupLabel, InvalidLabels }
 import ./links { NodeId }
 import ./margins { Place, StratumId }
-import ./roster { Roster }
+import ./roster { Membership, Roster }
 
 // Which groups are alike.
 pub type Strata =
@@ -80,7 +80,7 @@ spec fn keeps_sizes_apart(places: [Place], members: Roster) -> Bool {
   }
 }
 
-pub spec fn labels_of(strata: Strata) -> [GroupLabel]? {
+spec fn labels_of(strata: Strata) -> [GroupLabel]? {
   match strata {
     :by_size => none
     :by_label(given) | :by_both(given) => given
@@ -89,4 +89,18 @@ pub spec fn labels_of(strata: Strata) -> [GroupLabel]? {
 
 pub spec fn can_place(strata: Strata, group: Str) -> Bool {
   if labels_of(strata) is some(given) { labels.has_one(given, group) } else { true }
+}
+
+// Whether the refusal names the first group that's at fault, and a flaw that it really has.
+pub spec fn is_justified(
+  refusal: InvalidLabels,
+  memberships: [Membership],
+  strata: Strata,
+) -> Bool {
+  labels_of(strata) is some(listed)
+    and labels.has_flaw(listed, refusal.group, refusal.flaw)
+    and (any given in memberships { given.group == refusal.group })
+    and every given in memberships {
+      given.group >= refusal.group or can_place(strata, given.group)
+    }
 }

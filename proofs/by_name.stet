@@ -65,6 +65,23 @@ internal proof fn survivors_are_links(
   }
 }
 
+internal proof fn kept_links_survive(
+  network: Network,
+  threshold: Threshold,
+  least: LeastWeight,
+  preserve: Bool,
+) {
+  spec grown = forest.grown(network.ranked, least)
+
+  claim if network.survivors_with_least_weight(threshold, least, preserve) returns survivors {
+    every at, ranked in network.ranked {
+      if grown[at].is_kept(threshold, least, preserve) {
+        any kept in survivors { identical(kept, network.survivor(ranked, threshold, least)) }
+      }
+    }
+  }
+}
+
 // Each survivor is one of the network's edges, with at most its mark changed.
 internal proof fn survivors_are_edges(
   network: Network,
@@ -302,23 +319,57 @@ internal proof fn connectors_are_in_forest(
     }
   }
 
-  prove every at, edge in all {
-    identical(edge, network.survivor(network.ranked[at], 1.0, 0.0))
+  spell_all(network, all)
+  if network.survivors(threshold, true) returns survivors {
+    chosen = network.ranked.filter(ranked => ranked.is_kept(threshold, 0.0, true))
+    prove every ranked in chosen {
+      any at in 0..all.size { identical(ranked, network.ranked[at]) }
+    }
+
+    prove every at, kept in survivors {
+      identical(kept, network.survivor(chosen[at], threshold, 0.0))
+    }
   }
 }
 
 // Restates the claim that the forest spans the network, for a split that's given by names.
-internal proof fn forest_crosses(network: Network, least: LeastWeight, one_side: [Text]) {
-  spec grown = forest.grown(network.ranked, least)
-
-  claim if any ranked in network.ranked { network.crosses(ranked, one_side) } {
-    any ranked in grown { ranked.is_in_forest and network.crosses(ranked, one_side) }
+internal proof fn survivors_cross(
+  network: Network,
+  threshold: Threshold,
+  least: LeastWeight,
+  one_side: [Text],
+) {
+  claim if network.survivors_with_least_weight(threshold, least, true) returns survivors {
+    if any ranked in network.ranked { network.crosses(ranked, one_side) } {
+      any kept in survivors { one_side.has(kept.source) != one_side.has(kept.target) }
+    }
   }
 
+  grown = forest.grown(network.ranked, least)
   split = Split { one_side: network.nodes.ids_of(one_side) }
   spanning.forest_spans(grown, least, split)
   prove every ranked in grown {
     split.is_crossed_by(ranked.link) == network.crosses(ranked, one_side)
+  }
+
+  prove if any ranked in network.ranked { network.crosses(ranked, one_side) } {
+    any ranked in grown { ranked.is_in_forest and network.crosses(ranked, one_side) }
+  }
+}
+
+// If a given edge has weight and crosses a split, then a link does.
+internal proof fn edges_cross(
+  network: Network,
+  edges: [Edge],
+  direction: Direction,
+  one_side: [Text],
+) {
+  require network.has_edges_of(edges, direction)
+
+  claim every given in edges {
+    if given.weight != 0.0 and one_side.has(given.source) != one_side.has(given.target) {
+      any ranked in network.ranked { network.crosses(ranked, one_side) }
+    }
   }
 }
 
