@@ -1,8 +1,6 @@
-// The chance that two items would share so many groups in all, if they picked at random in each of
-// several strata.
-import ./census { Census }
+// Adds up the chances of sharing groups, one stratum after another. sharing.stet says when it's
+// used.
 import ./hypergeometric { Picks, negligible }
-import ./inversion
 import ./vectors { add_scaled }
 
 // Chances are scaled to add up to this, so that those far too small for a float keep their digits.
@@ -13,38 +11,10 @@ const vanishing = 2.0.powi(-100)
 
 // Returns the probability of sharing at least this many groups, given the picks in each stratum.
 pub fn p_value(strata: [Picks], shared: Int) -> F64 {
-  // A stratum that leaves nothing to chance is set aside, so that it can't even change the
-  // rounding.
-  var by_chance = shared, open_count = 0, last_open = 0, above_fewest = shared
-  for at, picks in strata {
-    above_fewest -= picks.fewest()
-    if picks.is_forced() {
-      by_chance -= picks.most()
-    } else {
-      open_count += 1
-      last_open = at
-    }
-  }
-
-  if open_count == 1 { return strata[last_open].p_value(by_chance) }
-
-  if is_quicker_to_invert(open_count, above_fewest) {
-    return inversion.p_value(Census.new(strata.filter(picks => not picks.is_forced())), by_chance)
-  }
-
-  var total = Total { cap: by_chance }
-  for picks in strata {
-    if not picks.is_forced() { total.add(picks) }
-  }
+  var total = Total { cap: shared }
+  for picks in strata { total.add(picks) }
 
   total.chance_of_cap()
-}
-
-// Each stratum after the first takes longer to add to a Total, the more totals there are below its
-// cap. Inversion doesn't, but starts slowly. These limits are about where the two take the same
-// time in JavaScript, where inversion gains least.
-fn is_quicker_to_invert(stratum_count: Int, total_count: Int) -> Bool {
-  total_count >= 100 and (stratum_count - 1) * total_count >= 12_000
 }
 
 // How many groups chance would have two items share in the strata so far. Any total above the cap

@@ -6,11 +6,16 @@ import ./links { Direction, Link }
 
 // The weights at one node. They're summed in units of 2^exponent, which is near the heaviest, so
 // that the sum can't overflow. The heaviest is left out of the sum, where it could swamp the rest.
-type Tally { degree: Int = 0, heaviest: F64 = 0.0, exponent: Int = 0, scaled_others: F64 = 0.0 }
+type NodeWeights {
+  degree: Int = 0,
+  heaviest: F64 = 0.0,
+  exponent: Int = 0,
+  scaled_others: F64 = 0.0,
+}
 
-fn Tally.scaled(self, weight: F64) -> F64 { weight.ldexp(-@exponent) }
+fn NodeWeights.scaled(self, weight: F64) -> F64 { weight.ldexp(-@exponent) }
 
-fn Tally.add(edit self, weight: F64) {
+fn NodeWeights.add(edit self, weight: F64) {
   if @degree == 0 {
     @heaviest = weight
     @exponent = weight.frexp().1
@@ -22,7 +27,7 @@ fn Tally.add(edit self, weight: F64) {
 }
 
 // Returns the p-value of one of the weights that were added. A node's only link gets 1.
-fn Tally.p_value(self, weight: F64) -> F64 {
+fn NodeWeights.p_value(self, weight: F64) -> F64 {
   if @degree == 1 { return 1.0 }
   total = @scaled(@heaviest) + @scaled_others
   rest = if weight == @heaviest { @scaled_others } else { total - @scaled(weight) }
@@ -32,21 +37,21 @@ fn Tally.p_value(self, weight: F64) -> F64 {
 // Returns each link's p-value at whichever of its ends finds it more surprising. The links have to
 // come heaviest first, and have positive weights.
 pub fn p_values(links: [Link], node_count: Size, direction: Direction) -> List<F64> {
-  // In a directed network, each node has a second tally for what it receives.
+  // In a directed network, each node has a second entry for what it receives.
   target_offset = match direction {
     :undirected => 0
     :directed => node_count
   }
 
-  var tallies = List.filled(target_offset + node_count, Tally {})
+  var at_node = List.filled(target_offset + node_count, NodeWeights {})
   for link in links {
-    tallies[link.source].add(link.weight)
-    tallies[target_offset + link.target].add(link.weight)
+    at_node[link.source].add(link.weight)
+    at_node[target_offset + link.target].add(link.weight)
   }
 
   links.map(link => {
-    at_source = tallies[link.source].p_value(link.weight)
-    at_target = tallies[target_offset + link.target].p_value(link.weight)
+    at_source = at_node[link.source].p_value(link.weight)
+    at_target = at_node[target_offset + link.target].p_value(link.weight)
     min(at_source, at_target)
   })
 }

@@ -1,4 +1,5 @@
 // The same chance as convolution.stet's, in a time that doesn't grow with the square of the counts.
+// sharing.stet says when it's used.
 //
 // The total's generating function is the product of the strata's. Once it's tilted, a few dozen of
 // its values on the unit circle give back the sum of a tail, as in an inverse Fourier transform.

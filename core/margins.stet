@@ -1,8 +1,8 @@
 // All that chance keeps as it really was: how many groups each stratum has, and how many of those
 // each item joined.
-import ./convolution
 import ./hypergeometric { Picks }
 import ./links { Link, NodeId }
+import ./sharing { CommonStrata }
 
 // Strata are numbered from 0, with no gaps.
 pub type StratumId = u32
@@ -84,11 +84,11 @@ pub fn Margins.p_values(self, found: [Link]) -> List<F64> {
     )
   }
 
-  var strata = List<Picks>()
+  var strata = CommonStrata.new()
   found.map(link => {
     strata.clear()
-    @each_common_stratum(link, picks => strata.push(picks))
-    convolution.p_value(strata, shared(link))
+    @each_common_stratum(link, picks => strata.add(picks))
+    strata.p_value(shared(link))
   })
 }
 

@@ -1,3 +1,11 @@
+// These reach all three methods. convolution.stet has no tests but these.
+
+fn p_value(strata: [Picks], shared: Int) -> F64 {
+  var common = CommonStrata.new()
+  for picks in strata { common.add(picks) }
+  common.p_value(shared)
+}
+
 // Makes a stratum of up to 12 groups from generated values.
 fn picks_from(draw: (u8, u8, u8)) -> Picks {
   groups = 1 + Int(draw.0) % 12
