@@ -1,4 +1,4 @@
-import ../tests/strata_model { Draw, chances_of, mean_and_variance, strata_from }
+import ../test/strata_model { Draw, chances_of, mean_and_variance, strata_from }
 
 test "like strata are one kind, whichever item is first" {
   (small, large) =

@@ -1,4 +1,4 @@
-import ../tests/strata_model { Draw, chances_of, strata_from }
+import ../test/strata_model { Draw, chances_of, strata_from }
 import ./census { Kind }
 import ./hypergeometric { Picks }
 

@@ -1,4 +1,4 @@
-import ../tests/strata_model { Draw, chances_of, mean_and_variance, strata_from }
+import ../test/strata_model { Draw, chances_of, mean_and_variance, strata_from }
 
 test "it has the tilted mean and variance, and can undo the tilt" (draws: List<Draw>, tenths: u8) {
   strata = strata_from(draws)
