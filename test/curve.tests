@@ -1,4 +1,5 @@
 import backbone { Network }
+import ./checks { check_point }
 import ./model
 import ./samples { Recipe, clubs, edge, routes, thresholds }
 
@@ -57,14 +58,7 @@ test "the curve describes the survivors at every threshold" (
   for at in 1..curve.size { expect curve[at - 1].threshold < curve[at].threshold }
   expect curve.last()?.threshold == 1.0 and curve.last()?.weight_share == 1.0
 
-  total = network.survivors(1.0).sum(edge => edge.weight)
   for threshold in thresholds(network) {
-    kept = network.survivors(threshold, preserve_connectivity)
-    point = curve.last_where(point => point.threshold <= threshold) else panic("no point at 0")
-    expect point.edges == kept.size
-    expect point.connectors == kept.count(edge => edge.is_connector)
-    expect point.nodes == model.linked_nodes(kept).size
-    expect point.components == model.component_count(kept, network.node_count())
-    expect model.is_close(point.weight_share * total, kept.sum(edge => edge.weight))
+    check_point(network, curve, threshold, network.survivors(threshold, preserve_connectivity))
   }
 }

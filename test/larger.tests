@@ -1,6 +1,7 @@
 // Checks every answer against the models, on networks too large to draw an edge at a time.
-import backbone { Correction, CurvePoint, Edge, GroupLabel, Membership, Network, Strata, Survivor }
+import backbone { Correction, Edge, GroupLabel, Membership, Network, Strata, Survivor }
 import random
+import ./checks { check_network }
 import ./model
 import ./samples { Sorting, edge, odd_thresholds }
 
@@ -45,47 +46,6 @@ fn Shape.edges(self, weights: Weights, is_directed: Bool) -> List<Edge> {
 
 fn Shape.memberships(self) -> List<Membership> {
   @pairs(50).map(((item, group)) => Membership { item: "{item}", group: "{group}" })
-}
-
-// Checks all that follows from the p-values. `tested` has one for each candidate edge.
-fn check_network(network: Network, tested: [F64], correction: Correction, is_directed: Bool) {
-  all = network.survivors(1.0)
-  expect all == model.in_rank_order(all.reversed(), is_directed)
-  for threshold in odd_thresholds {
-    passing = all[..model.accepted_count(tested, correction, threshold)]
-    joined = model.connected_backbone(all, threshold)
-    expect network.survivors(threshold) == passing
-    expect network.survivors(threshold, preserve_connectivity: true) == joined
-    check_curve(network, network.curve(), threshold, passing)
-    check_curve(network, network.curve(true), threshold, joined)
-  }
-
-  weights = all.map(edge => edge.weight).sorted()
-  if not weights.is_empty() { check_least_weight(network, weights[weights.size * 2 / 3]) }
-}
-
-fn check_least_weight(network: Network, least: F64) {
-  all = network.survivors(1.0)
-  for threshold in odd_thresholds {
-    passing = all.filter(edge => model.passes(edge, threshold, least))
-    joined = model.connected_backbone(all, threshold, least)
-    expect network.survivors_with_least_weight(threshold, least) == passing
-    expect network.survivors_with_least_weight(threshold, least, true) == joined
-    check_curve(network, network.curve_with_least_weight(least), threshold, passing)
-    check_curve(network, network.curve_with_least_weight(least, true), threshold, joined)
-  }
-}
-
-fn check_curve(network: Network, curve: [CurvePoint], threshold: F64, kept: [Survivor]) {
-  point = curve.last_where(point => point.threshold <= threshold) else panic("no point at 0")
-  expect point.edges == kept.size and point.connectors == kept.count(edge => edge.is_connector)
-  expect point.nodes == model.linked_nodes(kept).size
-
-  // No edge passes a threshold of -1, so this is a spanning forest.
-  expect point.components == network.node_count() - model.connected_backbone(kept, -1.0).size
-
-  total = network.survivors(1.0).sum(edge => edge.weight)
-  expect model.is_close(point.weight_share * total, kept.sum(edge => edge.weight))
 }
 
 test "a larger weighted network agrees with the models" (

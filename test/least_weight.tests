@@ -1,6 +1,7 @@
 import backbone { CurvePoint, Membership, Network, Survivor }
 import sim
 import tasks { StopReport }
+import ./checks { check_point }
 import ./model
 import ./samples { Recipe, clubs, edge, eight_groups, least_weights, routes, thresholds }
 
@@ -211,7 +212,6 @@ test "with a least weight, the curve describes the survivors at every threshold"
   preserve: Bool,
 ) {
   network = recipe.network()
-  total = network.survivors(1.0).sum(edge => edge.weight)
   for least in least_weights(network) {
     curve = network.curve_with_least_weight(least, preserve)
     heavy = network.survivors(1.0).filter(edge => edge.weight >= least)
@@ -221,12 +221,7 @@ test "with a least weight, the curve describes the survivors at every threshold"
 
     for threshold in thresholds(network) {
       kept = network.survivors_with_least_weight(threshold, least, preserve)
-      point = curve.last_where(point => point.threshold <= threshold) else panic("no point at 0")
-      expect point.edges == kept.size and point.connectors == kept.count(edge => edge.is_connector)
-      expect point.nodes == model.linked_nodes(kept).size
-      expect point.components == model.component_count(kept, network.node_count())
-      expect model.is_close(point.weight_share * total, kept.sum(edge => edge.weight))
-      if kept.size == network.edge_count() { expect point.weight_share == 1.0 }
+      check_point(network, curve, threshold, kept)
     }
   }
 }

@@ -106,7 +106,7 @@ pub fn sharing_chances(strata: [Set<Text>], first: Set<Text>, second: Set<Text>)
   chances
 }
 
-fn choose(total: Int, picked: Int) -> Int {
+pub fn choose(total: Int, picked: Int) -> Int {
   var ways = 1
   for done in 0..picked { ways = ways * (total - done) / (done + 1) }
   ways
@@ -158,7 +158,9 @@ pub fn component_count(edges: [Survivor], node_count: Int) -> Int {
   for start in linked_nodes(edges) {
     if not reached.add(start) { continue }
     components += 1
-    for _ in 0..node_count {
+    var before = 0
+    while before < reached.size {
+      before = reached.size
       for edge in edges {
         if reached.has(edge.source) { reached.add(edge.target) }
         if reached.has(edge.target) { reached.add(edge.source) }

@@ -1,4 +1,5 @@
 import backbone { Network, Strata }
+import ./checks { check_pair, counts }
 import ./model
 import ./samples { clubs, labelled, routes }
 
@@ -6,16 +7,6 @@ const seven_groups = ["1: a b", "2: a b", "3: c d", "4: c d", "5: a", "6: b", "7
 
 fn score(lines: [Str], strata: Strata) -> Network {
   Network.from_stratified_memberships(clubs(lines), strata)
-}
-
-fn counts(network: Network) -> (Int, Int, Int) {
-  (network.node_count(), network.stratum_count(), network.lone_group_count())
-}
-
-fn check_pair(network: Network, route: Str, weight: F64, p_value: F64, expected: F64) {
-  kept = network.survivors(1.0).first_where(kept => routes([kept]) == route) else panic("no pair")
-  expect kept.weight == weight and model.is_close(kept.p_value, p_value)
-  expect kept.expected_shared is some(mean) and model.is_close(mean, expected)
 }
 
 test "by size, solo papers don't hide two authors' link" {

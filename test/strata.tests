@@ -1,5 +1,6 @@
-import backbone { GroupLabel, Membership, Network, Strata, Survivor }
+import backbone { GroupLabel, Membership, Network, Strata }
 import random
+import ./checks { check_pair, counts }
 import ./model
 import ./samples { clubs, eight_groups, labelled, routes, two_stores }
 
@@ -7,41 +8,33 @@ fn by_size(memberships: [Membership]) -> Network {
   Network.from_stratified_memberships(memberships, :by_size)
 }
 
-fn counts(network: Network) -> (Int, Int) { (network.stratum_count(), network.lone_group_count()) }
-
-fn check_pair(kept: Survivor, weight: F64, p_value: F64, expected: F64) {
-  expect kept.weight == weight and model.is_close(kept.p_value, p_value)
-  expect kept.expected_shared is some(mean) and model.is_close(mean, expected)
-  if p_value == 1.0 { expect kept.p_value == 1.0 }
-}
-
 test "by size, meeting in the big groups is no evidence" {
   plain = Network.from_memberships(clubs(eight_groups))
-  expect counts(plain) == (1, 0) and routes(plain.survivors(1.0)[..1]) == "a-b"
-  check_pair(plain.survivors(1.0)[0], 5.0, 3.0 / 28.0, 15.0 / 4.0)
+  expect counts(plain) == (4, 1, 0) and routes(plain.survivors(1.0)[..1]) == "a-b"
+  check_pair(plain, "a-b", 5.0, 3.0 / 28.0, 15.0 / 4.0)
 
   network = by_size(clubs(eight_groups))
-  all = network.survivors(1.0)
-  expect counts(network) == (3, 1) and routes(all) == "a-b c-d a-c a-d b-c b-d"
-  check_pair(all[0], 5.0, 1.0 / 6.0, 4.0)
-  check_pair(all[1], 4.0, 7.0 / 18.0, 10.0 / 3.0)
-  for kept in all[2..4] { check_pair(kept, 3.0, 1.0, 4.0) }
-  for kept in all[4..] { check_pair(kept, 2.0, 1.0, 10.0 / 3.0) }
+  expect counts(network) == (4, 3, 1)
+  expect routes(network.survivors(1.0)) == "a-b c-d a-c a-d b-c b-d"
+  check_pair(network, "a-b", 5.0, 1.0 / 6.0, 4.0)
+  check_pair(network, "c-d", 4.0, 7.0 / 18.0, 10.0 / 3.0)
+  for route in ["a-c", "a-d"] { check_pair(network, route, 3.0, 1.0, 4.0) }
+  for route in ["b-c", "b-d"] { check_pair(network, route, 2.0, 1.0, 10.0 / 3.0) }
 }
 
 test "a repeated membership doesn't add to a group's size" {
   network = by_size(clubs(eight_groups) + clubs(["1: a"]))
-  expect counts(network) == (3, 1)
+  expect counts(network) == (4, 3, 1)
   expect network.survivors(1.0) == by_size(clubs(eight_groups)).survivors(1.0)
 }
 
 test "the only group of its size adds to the weights, and not to the evidence" {
   before = by_size(clubs(eight_groups)).survivors(1.0)
   network = by_size(clubs(eight_groups[..7]))
-  expect counts(network) == (2, 0) and routes(network.survivors(1.0)) == routes(before)
+  expect counts(network) == (4, 2, 0) and routes(network.survivors(1.0)) == routes(before)
   for at, kept in network.survivors(1.0) {
     expected = before[at].expected_shared else panic("these are memberships")
-    check_pair(kept, before[at].weight - 1.0, before[at].p_value, expected - 1.0)
+    check_pair(network, routes([kept]), before[at].weight - 1.0, before[at].p_value, expected - 1.0)
     expect kept.p_value == before[at].p_value
   }
 }
@@ -58,16 +51,12 @@ test "large groups are in different strata if their sizes differ by one" {
   ])
   strata: Strata = each(:by_size, :by_both(labelled(["x: 1 2 3 4"])))
   network = Network.from_stratified_memberships(memberships, strata)
-  best = network.survivors(1.0)[0]
-  expect counts(network) == (2, 0) and routes([best]) == "a-b"
-  check_pair(best, 2.0, 0.25, 1.0)
-
-  plain = Network.from_memberships(memberships).survivors(1.0)[0]
-  expect routes([plain]) == "a-b"
-  check_pair(plain, 2.0, 1.0 / 6.0, 1.0)
+  expect counts(network) == (1204, 2, 0)
+  check_pair(network, "a-b", 2.0, 0.25, 1.0)
+  check_pair(Network.from_memberships(memberships), "a-b", 2.0, 1.0 / 6.0, 1.0)
 }
 
-test "no memberships have no strata" { expect counts(by_size([])) == (0, 0) }
+test "no memberships have no strata" { expect counts(by_size([])) == (0, 0, 0) }
 
 test "by label and by both, each stratum has its own chances" {
   labels = labelled(["x: 1 3 5 7", "y: 2 4 6 8"])
@@ -78,7 +67,7 @@ test "by label and by both, each stratum has its own chances" {
 
   by_both = Network.from_stratified_memberships(clubs(eight_groups), :by_both(labels))
   kept = by_both.survivors(0.8, preserve_connectivity: true)
-  expect counts(by_both) == (5, 2) and routes(kept) == "a-b c-d a-c"
+  expect counts(by_both) == (4, 5, 2) and routes(kept) == "a-b c-d a-c"
   expect kept.map(edge => edge.is_connector) == [false, false, true]
   for edge in kept[..2] {
     expect model.is_close(edge.p_value, 0.25) and model.is_close(edge.adjusted_p_value, 0.75)
@@ -87,10 +76,11 @@ test "by label and by both, each stratum has its own chances" {
 
 test "the correction still counts every pair of items" {
   strata: Strata = :by_label(labelled(["x: 1 2 3 4", "y: 5 6 7 8"]))
-  all = Network.from_stratified_memberships(clubs(two_stores), strata).survivors(1.0)
+  network = Network.from_stratified_memberships(clubs(two_stores), strata)
+  all = network.survivors(1.0)
   expect routes(all) == "a-b" and model.is_close(all[0].adjusted_p_value, 0.75)
-  check_pair(all[0], 3.0, 0.25, 2.0)
-  check_pair(Network.from_memberships(clubs(two_stores)).survivors(1.0)[0], 3.0, 17.0 / 70.0, 2.0)
+  check_pair(network, "a-b", 3.0, 0.25, 2.0)
+  check_pair(Network.from_memberships(clubs(two_stores)), "a-b", 3.0, 17.0 / 70.0, 2.0)
 }
 
 // Labels the first half of the groups one way, and the second half another.
@@ -110,21 +100,21 @@ fn pair_in(group_count: Int, is_chosen: fn(Int) -> Bool) -> List<Membership> {
 
 test "two items that are in all of one stratum are no surprise" {
   memberships = pair_in(40, at => at < 20)
-  plain = Network.from_memberships(memberships).survivors(0.05)
-  expect routes(plain) == "a-b"
-  check_pair(plain[0], 20.0, 7.254444552e-12, 10.0)
+  plain = Network.from_memberships(memberships)
+  expect routes(plain.survivors(0.05)) == "a-b"
+  check_pair(plain, "a-b", 20.0, 7.254444552e-12, 10.0)
 
   network = Network.from_stratified_memberships(memberships, halves(40, "old", "new"))
   joined = network.survivors(0.05, preserve_connectivity: true)
   expect network.survivors(0.05).is_empty() and routes(joined) == "a-b" and joined[0].is_connector
-  check_pair(joined[0], 20.0, 1.0, 20.0)
+  check_pair(network, "a-b", 20.0, 1.0, 20.0)
 }
 
 test "a tiny p-value keeps its digits" {
   memberships = pair_in(400, at => at % 2 == 1)
-  all = Network.from_stratified_memberships(memberships, halves(400, "x", "y")).survivors(1.0)
-  expect routes(all) == "a-b"
-  check_pair(all[0], 200.0, 1.219655950e-118, 100.0)
+  network = Network.from_stratified_memberships(memberships, halves(400, "x", "y"))
+  expect routes(network.survivors(1.0)) == "a-b"
+  check_pair(network, "a-b", 200.0, 1.219655950e-118, 100.0)
 }
 
 // Fills 3,000 baskets of very uneven size at random from 300 items.
@@ -149,7 +139,7 @@ test "random baskets of uneven size fool the plain test, and not the one by size
 }
 
 // Each label has two groups. Item a is in the first and c in the second, and b joins one of them.
-fn coin_tosses(with_a: Int) -> List<Survivor> {
+fn coin_tosses(with_a: Int) -> Network {
   var memberships = List<Membership>(), labels = List<GroupLabel>()
   for label in 0..10_000 {
     (first, second) = if label < with_a { ("a b", "c") } else { ("a", "b c") }
@@ -157,13 +147,16 @@ fn coin_tosses(with_a: Int) -> List<Survivor> {
     labels.append(labelled(["{label}: {label}a {label}c"]))
   }
 
-  Network.from_stratified_memberships(memberships, :by_label(labels)).survivors(1.0)
+  Network.from_stratified_memberships(memberships, :by_label(labels))
 }
 
 test "10,000 labels keep nine digits, in the middle and far out" {
   middle = coin_tosses(5100)
-  expect routes(middle) == "a-b b-c"
-  check_pair(middle[0], 5100.0, 0.0232927638525, 5000.0)
-  check_pair(middle[1], 4900.0, 0.977787100477, 5000.0)
-  check_pair(coin_tosses(6800)[0], 6800.0, 2.33112911664e-290, 5000.0)
+  expect routes(middle.survivors(1.0)) == "a-b b-c"
+  check_pair(middle, "a-b", 5100.0, 0.0232927638525, 5000.0)
+  check_pair(middle, "b-c", 4900.0, 0.977787100477, 5000.0)
+
+  far_out = coin_tosses(6800)
+  expect routes(far_out.survivors(1.0)) == "a-b b-c"
+  check_pair(far_out, "a-b", 6800.0, 2.33112911664e-290, 5000.0)
 }

@@ -1,5 +1,6 @@
 // Drawn strata, and a slow, plain way to find the chance of each total in them.
 import ../core/hypergeometric { Picks }
+import ./model { choose }
 
 // Generated values that describe up to 12 like strata of up to 40 groups.
 pub data Draw { groups: u8, first: u8, second: u8, repeats: u8 }
@@ -35,10 +36,4 @@ pub fn mean_and_variance(chances: [F64]) -> (F64, F64) {
   totals = List.filled_by(chances.size, total => total)
   mean = totals.sum(total => F64(total) * chances[total])
   (mean, totals.sum(total => (F64(total) - mean).powi(2) * chances[total]))
-}
-
-fn choose(total: Int, picked: Int) -> Int {
-  var ways = 1
-  for done in 0..picked { ways = ways * (total - done) / (done + 1) }
-  ways
 }
