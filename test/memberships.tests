@@ -1,6 +1,7 @@
 import backbone { Correction, Membership, Network }
+import ./checks { check_network }
 import ./model
-import ./samples { Node, clubs, routes }
+import ./samples { Node, Shape, clubs, routes }
 
 test "two quiet items that keep meeting outrank a busy one that meets them as often" {
   memberships =
@@ -92,4 +93,30 @@ test "counts, p-values and survivors are the textbook's" (
   }
 
   expect Network.from_memberships(memberships.reversed(), correction).survivors(1.0) == all
+}
+
+test "larger memberships agree with the models" (shape: Shape, correction: Correction) {
+  memberships = shape.memberships()
+  items = Set.of(memberships.map(given => given.item)).keys().sorted()
+  group_count = Set.of(memberships.map(given => given.group)).size
+  groups_of = items.map(item => model.groups_of(memberships, item))
+  network = Network.from_memberships(memberships, correction)
+  found = Map.of(network.survivors(1.0), kept => ((kept.source, kept.target), kept))
+
+  var tested = List<F64>(), linked = 0
+  for second, of_second in groups_of {
+    for first, of_first in groups_of[..second] {
+      shared = of_first.intersection(of_second).size
+      p_value = model.hypergeometric(group_count, of_first.size, of_second.size, shared)
+      tested.push(p_value)
+      if shared == 0 { continue }
+
+      linked += 1
+      kept = found[(items[first], items[second])]
+      expect kept.weight == F64(shared) and model.is_close(kept.p_value, p_value)
+    }
+  }
+
+  expect network.node_count() == items.size and network.edge_count() == linked
+  check_network(network, tested, correction, false)
 }

@@ -1,5 +1,6 @@
 // Inputs that several test files share.
 import backbone { Correction, Edge, GroupLabel, Membership, Network, Strata, Survivor }
+import random
 
 pub fn edge(source: Str, target: Str, weight: F64) -> Edge { Edge { source, target, weight } }
 
@@ -108,4 +109,48 @@ pub fn least_weights(network: Network) -> List<F64> {
   var all = (weights + weights.map(weight => weight.nextafter(F64.infinity())) + [0.0]).sorted()
   all.dedup()
   all
+}
+
+pub type NodeCount = Int where 10 <= it <= 100
+
+// A sparse network falls into many pieces.
+pub table Density | draws_per_node: Int {
+  sparse          | 1
+  medium          | 3
+  dense           | 6
+}
+
+// Few weights make ties. A wide spread makes edges that pass.
+pub type Weights = few | widely_spread
+
+// Generated values that describe a network too large to draw an edge at a time.
+pub data Shape { seed: u32, nodes: NodeCount, density: Density }
+
+// Nodes with low numbers are hubs.
+fn Shape.pairs(self, second_count: Int) -> List<(Int, Int)> {
+  var rng = random.new(@seed)
+  List.filled_by(
+    @nodes * @density.draws_per_node,
+    _ => (rng.below(rng.below(@nodes) + 1), rng.below(second_count)),
+  )
+}
+
+pub fn Shape.edges(self, weights: Weights, is_directed: Bool) -> List<Edge> {
+  var rng = random.new(@seed / 2), edges = List<Edge>(), seen = Set<(Int, Int)>()
+  for (hub, other) in @pairs(@nodes) {
+    (a, b) = if rng.below(2) == 0 { (hub, other) } else { (other, hub) }
+    weight = match weights {
+      :few => F64(1 + rng.below(3))
+      :widely_spread => 1e4.pow(rng.float())
+    }
+
+    pair = if is_directed or a < b { (a, b) } else { (b, a) }
+    if a != b and seen.add(pair) { edges.push(edge("n{a}", "n{b}", weight)) }
+  }
+
+  edges
+}
+
+pub fn Shape.memberships(self) -> List<Membership> {
+  @pairs(50).map(((item, group)) => Membership { item: "{item}", group: "{group}" })
 }

@@ -1,8 +1,8 @@
-import backbone { GroupLabel, Membership, Network, Strata }
+import backbone { Correction, GroupLabel, Membership, Network, Strata }
 import random
-import ./checks { check_pair, counts }
+import ./checks { check_network, check_pair, counts }
 import ./model
-import ./samples { clubs, eight_groups, labelled, routes, two_stores }
+import ./samples { Shape, Sorting, clubs, eight_groups, labelled, routes, two_stores }
 
 fn by_size(memberships: [Membership]) -> Network {
   Network.from_stratified_memberships(memberships, :by_size)
@@ -26,17 +26,6 @@ test "a repeated membership doesn't add to a group's size" {
   network = by_size(clubs(eight_groups) + clubs(["1: a"]))
   expect counts(network) == (4, 3, 1)
   expect network.survivors(1.0) == by_size(clubs(eight_groups)).survivors(1.0)
-}
-
-test "the only group of its size adds to the weights, and not to the evidence" {
-  before = by_size(clubs(eight_groups)).survivors(1.0)
-  network = by_size(clubs(eight_groups[..7]))
-  expect counts(network) == (4, 2, 0) and routes(network.survivors(1.0)) == routes(before)
-  for at, kept in network.survivors(1.0) {
-    expected = before[at].expected_shared else panic("these are memberships")
-    check_pair(network, routes([kept]), before[at].weight - 1.0, before[at].p_value, expected - 1.0)
-    expect kept.p_value == before[at].p_value
-  }
 }
 
 // Lists so many items that are in no other group.
@@ -138,6 +127,22 @@ test "random baskets of uneven size fool the plain test, and not the one by size
   expect by_size(memberships).survivors(0.05).is_empty()
 }
 
+// This is README.md's limit, at a hundredth of its size.
+test "by size, groups of two can still hide a link" {
+  var baskets = List<Text>()
+  for second in 0..20 {
+    for first in 0..second {
+      times = if second == 1 { 18 } else { 10 }
+      for time in 0..times { baskets.push("{first} {second} {time}: {first} {second}") }
+    }
+  }
+
+  all = by_size(clubs(baskets.map(line => line[..]))).survivors(1.0)
+  favorite = all.max_by(kept => kept.weight) else panic("no pair")
+  expect favorite.weight == 18.0 and favorite.p_value > 0.5
+  expect favorite.expected_shared is some(mean) and model.is_close(mean, 198.0 * 198.0 / 1908.0)
+}
+
 // Each label has two groups. Item a is in the first and c in the second, and b joins one of them.
 fn coin_tosses(with_a: Int) -> Network {
   var memberships = List<Membership>(), labels = List<GroupLabel>()
@@ -159,4 +164,75 @@ test "10,000 labels keep nine digits, in the middle and far out" {
   far_out = coin_tosses(6800)
   expect routes(far_out.survivors(1.0)) == "a-b b-c"
   check_pair(far_out, "a-b", 6800.0, 2.33112911664e-290, 5000.0)
+}
+
+test "larger memberships in strata agree with the models" (
+  shape: Shape,
+  sorting: Sorting,
+  correction: Correction,
+) {
+  memberships = shape.memberships()
+  items = Set.of(memberships.map(given => given.item)).keys().sorted()
+  groups_of = items.map(item => model.groups_of(memberships, item))
+  strata = model.strata_of(memberships, sorting.strata())
+  shareable = model.shareable_strata_of(memberships, sorting.strata())
+  network = Network.from_stratified_memberships(memberships, sorting.strata(), correction)
+  found = Map.of(network.survivors(1.0), kept => ((kept.source, kept.target), kept))
+
+  var tested = List<F64>(), linked = 0
+  for second, of_second in groups_of {
+    for first, of_first in groups_of[..second] {
+      shared = of_first.intersection(of_second).size
+      if shared == 0 {
+        tested.push(1.0)
+        continue
+      }
+
+      linked += 1
+      kept = found[(items[first], items[second])]
+      chances = model.sharing_chances(shareable, of_first, of_second)
+      tested.push(chances[shared..].sum())
+      expect kept.weight == F64(shared) and model.is_close(kept.p_value, chances[shared..].sum())
+      if chances[..shared].sum() == 0.0 { expect kept.p_value == 1.0 }
+
+      mean = List.filled_by(chances.size, count => F64(count) * chances[count]).sum()
+      expect kept.expected_shared is some(expected) and model.is_close(expected, mean)
+    }
+  }
+
+  expect network.node_count() == items.size and network.edge_count() == linked
+  expect network.stratum_count() == strata.size
+  expect network.lone_group_count() == strata.count(groups => groups.size == 1)
+  check_network(network, tested, correction, false)
+}
+
+test "one stratum gives exactly the answers of no strata, even beside a lone group" (
+  shape: Shape,
+  correction: Correction,
+) {
+  memberships = shape.memberships()
+  labels = Sorting { likeness: :label, label_count: 1 }.labels()
+  plain = Network.from_memberships(memberships, correction)
+  network = Network.from_stratified_memberships(memberships, :by_label(labels), correction)
+  expect network.survivors(1.0) == plain.survivors(1.0) and network.curve() == plain.curve()
+
+  // This one has two strata, and so is scored by other code.
+  with_lone = Network.from_stratified_memberships(
+    memberships + clubs(["lone: 0 1 2 3 new"]),
+    :by_label(labels + labelled(["rare: lone"])),
+  )
+  after = Map.of(with_lone.survivors(1.0), kept => ((kept.source, kept.target), kept.p_value))
+  for kept in plain.survivors(1.0) { expect after[(kept.source, kept.target)] == kept.p_value }
+}
+
+test "neither the order of the memberships nor that of the labels makes a difference" (
+  shape: Shape,
+  sorting: Sorting,
+) {
+  var rng = random.new(shape.seed), memberships = shape.memberships(), labels = sorting.labels()
+  before = Network.from_stratified_memberships(memberships, sorting.strata())
+  rng.shuffle(edit memberships)
+  rng.shuffle(edit labels)
+  after = Network.from_stratified_memberships(memberships, sorting.likeness.strata(labels))
+  expect after.survivors(1.0) == before.survivors(1.0)
 }

@@ -1,7 +1,8 @@
 import backbone { Correction, Direction, InvalidEdge, Network }
 import random
+import ./checks { check_network }
 import ./model
-import ./samples { Node, edge, edges_from, roads, routes }
+import ./samples { Node, Shape, Weights, edge, edges_from, odd_thresholds, roads, routes }
 
 test "small nodes keep a link that's lighter than some that are dropped" {
   network = Network.from_edges(roads(), :uncorrected)
@@ -139,7 +140,7 @@ test "the survivors are those that the textbook procedure accepts" (
   network = Network.from_edges(edges, correction)
   chances = if correction is :uncorrected { 1.0 } else { 2.0 }
   p_values = edges.map(given => chances * model.disparity(edges, given, false))
-  for threshold in samples.odd_thresholds {
+  for threshold in odd_thresholds {
     accepted = model.accepted_count(p_values, correction, threshold)
     expect network.survivors(threshold) == network.survivors(1.0)[..accepted]
   }
@@ -159,4 +160,47 @@ test "pure noise has a backbone no more often than the threshold allows" {
   }
 
   expect 100 <= fooled <= 200
+}
+
+test "a larger weighted network agrees with the models" (
+  shape: Shape,
+  weights: Weights,
+  is_directed: Bool,
+  correction: Correction,
+) {
+  edges = shape.edges(weights, is_directed)
+  network = Network.from_edges(edges, correction, if is_directed { :directed } else { :undirected })
+  all = network.survivors(1.0)
+  expect all.size == edges.size
+
+  chances = if correction is :uncorrected { 1.0 } else { 2.0 }
+  var tested = List<F64>()
+  for kept in all {
+    p_value = model.disparity(edges, edge(kept.source, kept.target, kept.weight), is_directed)
+    expect model.is_close(kept.p_value, p_value)
+    tested.push(chances * p_value)
+  }
+
+  check_network(network, tested, correction, is_directed)
+}
+
+// Most of the edges are so light that thousands of the others pass.
+test "a hub of 50,000 edges has the textbook's scores" {
+  correction = each(Correction.all)
+  var rng = random.new(3)
+  weights = List.filled_by(50_000, at => if at % 8 == 0 { 1.0 + 9.0 * rng.float() } else { 0.001 })
+  edges = List.filled_by(weights.size, at => edge("hub", "{at}", weights[at]))
+  network = Network.from_edges(edges, correction)
+  all = network.survivors(1.0)
+
+  strength = weights.sum()
+  p_values = all.map(kept => (1.0 - kept.weight / strength).powi(weights.size - 1))
+  expect all.size == weights.size
+  for at, kept in all { expect model.is_close(kept.p_value, p_values[at]) }
+
+  tested = p_values.map(p_value => if correction is :uncorrected { p_value } else { 2.0 * p_value })
+  for threshold in odd_thresholds {
+    expect network.survivors(threshold)
+      == all[..model.accepted_count(tested, correction, threshold)]
+  }
 }
