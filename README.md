@@ -151,7 +151,7 @@ Strata have three limits:
 
 - **Small data may leave most groups alone in their strata.** Such a group adds to a pair's weight, but is never evidence. Check `lone_group_count()`, and if it's most of your groups, use fewer labels, or label them with ranges of sizes.
 - **They allow for no difference between groups but the ones that you chose.** By size, two products that only one store sells still look linked. By store, the big baskets still link everything.
-- **Small groups can hide a link.** Chance has each item pick its groups alone, so it may put more items in a group than it really has room for, and expect a pair to share too many. Among 20 products in baskets of two, a pair that's bought 1,800 times, while every other is bought 1,000 times, has 2,055 expected, and doesn't pass.
+- **Small groups can hide a link.** Chance has each item pick its groups alone, so it may put more items in a group than it really has room for, and expect a pair to share too many. Among 20 products in baskets of two, a pair that's bought 1,800 times, while every other is bought 1,000 times, has 2,055 expected, and doesn't pass. For the same reason, scores by size are cautious when groups hold a large part of the items. In 20,000 random baskets of 2 to 10 among 30 items, the weights totalled 89% of the expected numbers, and none of the 435 pairs had an uncorrected p-value of 0.05 or less.
 
 ## Size
 

@@ -127,7 +127,7 @@ test "random baskets of uneven size fool the plain test, and not the one by size
   expect by_size(memberships).survivors(0.05).is_empty()
 }
 
-// This is README.md's limit, at a hundredth of its size.
+// This is README.md's limit on small groups, at a hundredth of its size.
 test "by size, groups of two can still hide a link" {
   var baskets = List<Text>()
   for second in 0..20 {
@@ -141,6 +141,24 @@ test "by size, groups of two can still hide a link" {
   favorite = all.max_by(kept => kept.weight) else panic("no pair")
   expect favorite.weight == 18.0 and favorite.p_value > 0.5
   expect favorite.expected_shared is some(mean) and model.is_close(mean, 198.0 * 198.0 / 1908.0)
+}
+
+// This is README.md's other example of that limit.
+test "by size, scores are cautious where groups hold a large part of the items" {
+  var rng = random.new(1), memberships = List<Membership>()
+  for basket in 0..20_000 {
+    size = 2 + rng.below(9)
+    var items = Set<Int>()
+    while items.size < size { items.add(rng.below(30)) }
+    for item in items {
+      memberships.push(Membership { item: "{item}", group: "{basket}" })
+    }
+  }
+
+  all = by_size(memberships).survivors(1.0)
+  expected = all.sum(kept => kept.expected_shared else panic("these are memberships"))
+  expect (100.0 * all.sum(kept => kept.weight) / expected).round() == 89.0
+  expect all.size == 435 and all.all(kept => kept.p_value > 0.05)
 }
 
 // Each label has two groups. Item a is in the first and c in the second, and b joins one of them.
