@@ -148,7 +148,7 @@ pub proof fn no_pair_is_lost(memberships: [Membership], strata: Strata?, correct
   }
 }
 
-// Weights.
+// Weights, and strata.
 
 pub proof fn weights_are_exact(
   edges: [Edge],
