@@ -156,7 +156,6 @@ export fn Network.survivors(
 ) -> List<Survivor> {
   claim @lists_kept(result, @ranked, threshold, 0.0, preserve_connectivity)
 
-  proof spanning.growing_again_changes_nothing(@ranked, 0.0)
   @survivors_with_least_weight(threshold, 0.0, preserve_connectivity)
 }
 

@@ -313,7 +313,6 @@ pub proof fn members_stay_connected(
   }
 
   if pairs_of(memberships, strata, correction) returns network {
-    prove network.has_pairs_of(memberships)
     backbone.pairs_cross(network, memberships, one_side)
     backbone.survivors_cross(network, threshold, least, one_side)
   }

@@ -45,6 +45,8 @@ fn try_each(edit all: [RankedLink], edit components: UnionFind, least_weight: F6
 
   for at, edit ranked in all {
     invariant has_joined(components, tried_before(found, at, least_weight, is_heavy))
+
+    // Each link gets its mark when its turn comes, and keeps it.
     invariant is_marked_up_to(all, given, at, least_weight, is_heavy)
 
     proof one_more_is_tried(found, at, least_weight, is_heavy)

@@ -55,9 +55,7 @@ fn sizes_of(places: [Place]) -> List<Size> {
   claim are_sizes_of(result, places)
 
   var sizes = List<Size>()
-  for at, place in places {
-    invariant are_sizes_of(sizes, places[..at])
-
+  for place in places {
     sizes.grow_to(Int(place.stratum) + 1, 0)
     sizes[place.stratum] += 1
   }

@@ -113,8 +113,6 @@ pub proof fn solo_groups_make_no_link(roster: Roster, memberships: [Membership],
 
   if found.first() is some(link) {
     group = roster.shared(link.source, link.target)[0]
-    prove member_count(roster.groups_of[..link.target], group) >= 1
-    prove member_count(roster.groups_of[link.target..], group) >= 1
 
     // Both of the link's ends are in the group.
     prove roster.size_of(group) >= 2

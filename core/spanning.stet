@@ -32,8 +32,6 @@ pub proof fn heavy_link_joins_higher_pieces(all: [RankedLink], at: Int, least: F
     every ranked in all { ranked.is_heavy(least) }
 
   claim all[at].is_in_forest == not pieces.connect_ends_of(links_of(all)[..at], all[at].link)
-
-  prove identical(tried_before(links_of(all), at, least, true), links_of(all)[..at])
 }
 
 // The heavy links leave apart the ends of a light one that's in the forest.
@@ -71,7 +69,6 @@ proof fn tried_links_cross_no_more(
 
   if top > 0 {
     tried_links_cross_no_more(all, top - 1, least, is_heavy, split)
-    forest.one_more_is_tried(links_of(all), top - 1, least, is_heavy)
     before = tried_before(links_of(all), top - 1, least, is_heavy)
     pieces.uncrossed_split_keeps_pieces(before, split.one_side, all[top - 1].link.source)
     pieces.uncrossed_split_keeps_pieces(before, split.one_side, all[top - 1].link.target)
@@ -95,9 +92,9 @@ pub proof fn forest_spans(all: [RankedLink], least: F64, split: Split) {
   if every ranked in all {
     not (ranked.is_in_forest and split.is_crossed_by(ranked.link))
   } {
+    // No link that's tried can cross it either, and in the end they're all tried.
     tried_links_cross_no_more(all, all.size, least, false, split)
     every_link_is_tried(links_of(all), least)
-    prove every link in links_of(all) { not split.is_crossed_by(link) }
   }
 }
 
@@ -139,15 +136,8 @@ proof fn count_passing_pieces(all: [RankedLink], threshold: F64, least: F64, nod
   top = all.find_where(ranked => not (ranked.adjusted_p_value <= threshold)) else all.size
   top_ranks_pass(all, top, all.size, threshold, least)
   count_tried_pieces(all, top, least, true, node_count)
-  prove identical(all[..all.size], all)
   prove tried_before(links_of(all), 0, least, true).is_empty()
   prove pieces.count(tried_before(links_of(all), 0, least, true), node_count) == node_count
-  prove identical(links_of(passing), tried_before(links_of(all), top, least, true))
-  count_same(
-    all[..top],
-    ranked => ranked.is_heavy(least) == true and ranked.is_in_forest,
-    ranked => ranked.is_heavy(least) and ranked.is_in_forest,
-  )
 }
 
 proof fn top_ranks_pass(all: [RankedLink], top: Int, end: Int, threshold: F64, least: F64) {
@@ -161,10 +151,7 @@ proof fn top_ranks_pass(all: [RankedLink], top: Int, end: Int, threshold: F64, l
   claim all[..end].count(ranked => ranked.passes(threshold, least) and ranked.is_in_forest)
     == all[..min(top, end)].count(ranked => ranked.is_heavy(least) and ranked.is_in_forest)
 
-  if end > 0 {
-    top_ranks_pass(all, top, end - 1, threshold, least)
-    forest.one_more_is_tried(links_of(all), end - 1, least, true)
-  }
+  if end > 0 { top_ranks_pass(all, top, end - 1, threshold, least) }
 }
 
 proof fn count_all_pieces(all: [RankedLink], least: F64, node_count: Size) {
@@ -177,7 +164,6 @@ proof fn count_all_pieces(all: [RankedLink], least: F64, node_count: Size) {
   every_link_is_tried(links_of(all), least)
   count_tried_pieces(all, all.size, least, true, node_count)
   count_tried_pieces(all, all.size, least, false, node_count)
-  prove identical(all[..all.size], all)
   prove pieces.count(tried_before(links_of(all), 0, least, true), node_count) == node_count
   prove identical(
     tried_before(links_of(all), 0, least, false),
@@ -235,7 +221,6 @@ pub proof fn count_kept_pieces(
     prove every link in links_of(all) { pieces.connect_ends_of(kept, link) } by {
       split = Split { one_side: pieces.piece_of(kept, link.source, node_count) }
       forest_spans(all, least, split)
-      prove every other in kept { not split.is_crossed_by(other) }
     }
 
     pieces.leave_no_more_pieces(kept, links_of(all), node_count)

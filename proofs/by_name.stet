@@ -244,6 +244,12 @@ internal proof fn fewest_connectors(
     ranked => ranked.passes(threshold, least),
   )
   no_rival_by_name(network, grown, threshold, least, passing, all, rival)
+
+  // The connectors are the forest's links that don't pass.
+  prove grown
+      .filter(ranked => ranked.is_kept(threshold, least, true))
+      .count(ranked => not ranked.passes(threshold, least))
+    == grown.count(ranked => ranked.is_in_forest and not ranked.passes(threshold, least))
 }
 
 proof fn no_rival_by_name(
