@@ -65,8 +65,6 @@ fn sizes_of(places: [Place]) -> List<Size> {
 
 fn Margins.tallies_of(self, item: Int) -> [Tally] { @tallies[@starts[item]..@starts[item + 1]] }
 
-pub fn Margins.item_count(self) -> Int { @starts.size - 1 }
-
 pub fn Margins.stratum_count(self) -> Int { @stratum_sizes.size }
 
 pub fn Margins.lone_group_count(self) -> Int { @stratum_sizes.count(size => size == 1) }
@@ -76,7 +74,7 @@ pub fn Margins.p_values(self, found: [Link]) -> List<F64> {
   // This gives the same answers sooner, so that those who don't use strata don't pay for them.
   // With one stratum, no item has two tallies. So if there are as many tallies as items, each has
   // just one, which is at the item's own index.
-  if @stratum_count() == 1 and @tallies.size == @item_count() {
+  if @stratum_count() == 1 and @tallies.size == @starts.size - 1 {
     return found.map(
       link => @picks(@tallies[link.source], @tallies[link.target]).p_value(shared(link))
     )
@@ -144,6 +142,8 @@ fn count_before(sorted: [Tally], stratum: StratumId) -> Int {
 }
 
 // The rest of this file is only for proofs.
+
+pub spec fn Margins.item_count(self) -> Int { @starts.size - 1 }
 
 pub spec fn Margins.has_sizes_of(self, places: [Place]) -> Bool {
   are_sizes_of(@stratum_sizes, places)
